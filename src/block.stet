@@ -1,0 +1,128 @@
+// One block: how friction holds it, and how it slides once it has broken loose.
+import ./units { Position, Span, track_length }
+
+pub const newton = 1_000_000
+pub const max_stiffness = 10_000
+
+// The lightest block on the stiffest springs takes 9 ticks to swing, so a tick is short enough to
+// be stable.
+pub type Mass = Int where 100 <= it <= 10_000
+pub type Stiffness = Int where 0 <= it <= max_stiffness
+
+// The least friction is more than the springs can change by when an offset is rounded to 1 µm, so
+// rounding can't keep a block moving.
+pub type Grip = Int where newton / 2 <= it <= 1000 * newton
+pub type SlidingPercent = Int where 10 <= it <= 99
+
+pub const max_pull = max_stiffness * 2 * track_length
+pub type Pull = Int where -2 * max_pull <= it <= 2 * max_pull
+pub type Load = Int where -3 * max_pull <= it <= 3 * max_pull
+
+// In µN ms. This is 10,000 N s, or the heaviest block at 1 km/s.
+type Momentum = Int where -10_000_000_000_000 <= it <= 10_000_000_000_000
+
+// Speeds are in 2^-36 µm a tick, which saves a division in each tick.
+pub const speed_bits = 36
+const whole_micrometre = 1 << speed_bits
+
+// What the user chooses for a block.
+pub data Settings {
+  mass: Mass = 500,
+  spring: Stiffness = 60,  // to the crank's bar
+  link: Stiffness = 120,   // to the next block, if there is one
+  grip: Grip = 4 * newton,
+  sliding: SlidingPercent = 70,  // the friction while it slides, as a share of its grip
+}
+
+// A block ran off the end of the track, or went faster than the arithmetic can follow.
+pub data Wrecked {}
+
+pub type Block {
+  pub readonly spring: Stiffness,
+  pub readonly link: Stiffness,
+  pub readonly grip: Grip,
+  friction: Int where 0 <= it <= 1000 * newton,
+  speed_per_momentum: Int where 0 <= it <= whole_micrometre / 100_000,
+  pub readonly offset: Position = 0,
+  pub readonly momentum: Momentum = 0,
+
+  // The part of a micrometre that it has slid past `offset`. It starts each slide at a half, so
+  // that offsets round to the nearest.
+  fraction: Int where 0 <= it < whole_micrometre = whole_micrometre / 2,
+}
+  claim @friction <= @grip
+
+pub fn Block.new(settings: Settings) -> Block {
+  claim result.is_stuck() and result.offset == 0
+  claim result.spring == settings.spring and result.link == settings.link
+  claim result.grip == settings.grip
+
+  Block {
+    spring: settings.spring,
+    link: settings.link,
+    grip: settings.grip,
+    friction: settings.grip * settings.sliding / 100,
+    speed_per_momentum: whole_micrometre / (1000 * settings.mass),
+  }
+}
+
+pub fn Block.is_stuck(self) -> Bool { @momentum == 0 }
+
+pub fn Block.speed(self) -> Int { @momentum * @speed_per_momentum }
+
+// Returns the crank positions at which its grip holds, while its links pull it as given.
+pub fn Block.holding_span(self, links: Pull) -> Span {
+  claim every crank: Position {
+    result.has(crank) == (-@grip <= @spring * (crank - @offset) + links <= @grip)
+  }
+
+  if @spring == 0 {
+    holds = -@grip <= links <= @grip
+    return if holds {
+      Span { low: -track_length, high: track_length }
+    } else {
+      Span { low: 1, high: 0 }
+    }
+  }
+
+  Span {
+    low: @offset - (@grip + links).floor_div(@spring),
+    high: @offset + (@grip - links).floor_div(@spring),
+  }
+}
+
+// Runs one tick under a load. Returns false if the block was stuck and stayed so.
+pub inline fn Block.tick(edit self, load: Load) -> Bool {
+  claim @spring == old @spring and @link == old @link and @grip == old @grip
+
+  // A stuck block moves only when its load exceeds its grip...
+  claim if (old self).is_stuck() and load.abs() <= @grip {
+    succeeds and not result and self == old self
+  }
+
+  // ...and then it breaks loose, the way that it's pulled.
+  claim if succeeds and (old self).is_stuck() and load.abs() > @grip {
+    result and @momentum.sign() == load.sign()
+  }
+
+  claim if succeeds and not (old self).is_stuck() { result }
+  claim if succeeds and @is_stuck() { @offset == old @offset }
+
+  if @is_stuck() and -@grip <= load <= @grip { return false }
+  is_forward = if @is_stuck() { load > 0 } else { @momentum > 0 }
+  momentum = @momentum + load - if is_forward { @friction } else { -@friction }
+
+  // Friction can stop a block, but never turn it around.
+  stops = if is_forward { momentum <= 0 } else { momentum >= 0 }
+  if stops {
+    @momentum = 0
+    @fraction = whole_micrometre / 2
+    return true
+  }
+
+  @momentum = Momentum.of(momentum) else fail Wrecked {}
+  slid = @fraction + @speed()
+  @offset = Position.of(@offset + (slid >> speed_bits)) else fail Wrecked {}
+  @fraction = slid & (whole_micrometre - 1)
+  true
+}
