@@ -108,13 +108,14 @@ pub inline fn Block.tick(edit self, load: Load) -> Bool {
   claim if succeeds and not (old self).is_stuck() { result }
   claim if succeeds and @is_stuck() { @offset == old @offset }
 
-  if @is_stuck() and -@grip <= load <= @grip { return false }
-  is_forward = if @is_stuck() { load > 0 } else { @momentum > 0 }
-  momentum = @momentum + load - if is_forward { @friction } else { -@friction }
+  can_hold = -@grip <= load <= @grip
+  if @is_stuck() and can_hold { return false }
+  pushed = @momentum + load
+  momentum = pushed - pushed.clamp(-@friction, @friction)
 
-  // Friction can stop a block, but never turn it around.
-  stops = if is_forward { momentum <= 0 } else { momentum >= 0 }
-  if stops {
+  // Where it would turn around, it sticks only if its grip can hold it. To pause an overloaded
+  // block there, even for a tick, would add energy at every swing.
+  if momentum == 0 or (can_hold and (momentum > 0) != (@momentum > 0)) {
     @momentum = 0
     @fraction = whole_micrometre / 2
     return true

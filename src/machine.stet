@@ -1,0 +1,123 @@
+// Runs an exhibit from start to finish. It steps through each slip a tick at a time, and crosses
+// the quiet between slips in one calculation.
+import ./catalog { Catalog, Onset, Slip, total_moved }
+import ./crank { Crank, Stroke, position_at }
+import ./exhibit { Exhibit, StrokeTicks }
+import ./row { Row, all_hold }
+import ./units { Position }
+
+pub data Outcome {
+  slips: List<Slip>,
+  offsets: List<Position>,
+  crank: Position,
+  ticks: Int,  // until the script had ended and everything was at rest
+}
+
+pub fn run(exhibit: Exhibit) -> Outcome {
+  // Each block's final offset is the exact sum of its movements in the catalog.
+  claim if succeeds {
+    result.offsets.size == exhibit.blocks.size
+      and every block, offset in result.offsets { offset == total_moved(result.slips, block) }
+  }
+
+  var machine = Machine { row: Row.new(exhibit.blocks), catalog: Catalog.new(exhibit.blocks.size) }
+  for action in exhibit.actions {
+    invariant machine.is_cataloged() and machine.row.blocks.size == exhibit.blocks.size
+
+    match action {
+      :turn(to, duration) => machine.turn(to, duration)
+    }
+  }
+
+  while not machine.is_quiet() {
+    invariant machine.is_cataloged() and machine.row.blocks.size == exhibit.blocks.size
+
+    machine.tick(machine.crank)
+  }
+
+  Outcome {
+    slips: machine.catalog.slips,
+    offsets: machine.row.blocks.map(block => block.offset),
+    crank: machine.crank,
+    ticks: machine.now,
+  }
+}
+
+type Machine {
+  row: Row,
+  catalog: Catalog,
+  crank: Position = 0,
+  now: Int = 0,
+  slip: Onset? = none,  // the one that's under way
+}
+
+// Between slips, the catalog accounts for every block's offset.
+spec fn Machine.is_cataloged(self) -> Bool {
+  @catalog.offsets.size == @row.blocks.size
+    and (@slip is not none or every i, block in @row.blocks { block.offset == @catalog.offsets[i] })
+}
+
+fn Machine.is_quiet(self) -> Bool { @slip is none and @row.is_asleep(@crank) }
+
+fn Machine.turn(edit self, to: Position, duration: StrokeTicks) {
+  proved require @is_cataloged()
+  claim if succeeds { @is_cataloged() and @row.blocks.size == old @row.blocks.size }
+
+  // However much is skipped, the crank and the clock end up where the script says.
+  claim if succeeds { @crank == to and @now == old @now + duration }
+
+  spec stroke = Stroke { from: @crank, to, duration }
+  var crank = Crank.new(Stroke { from: @crank, to, duration })
+  while crank.ticks_left() > 0 {
+    invariant @is_cataloged() and @row.blocks.size == old @row.blocks.size
+    invariant crank.stroke == stroke and @crank == crank.position()
+    invariant @now == old @now + crank.elapsed
+
+    if @is_quiet() { @skip_quiet(edit crank) }
+    if crank.ticks_left() == 0 { break }
+    crank.tick()
+    @tick(crank.position())
+  }
+}
+
+// Jumps to the last tick before a block breaks loose, or else to the end of the stroke.
+fn Machine.skip_quiet(edit self, edit crank: Crank) {
+  proved require @is_quiet() and @crank == crank.position()
+
+  // Every block holds in every tick that's skipped, so stepping through them would have changed
+  // nothing in the row, and begun no slip.
+  claim every tick in old crank.elapsed..=crank.elapsed {
+    all_hold(@row.blocks, position_at(crank.stroke, tick))
+  }
+
+  claim @row == old @row and @catalog == old @catalog and @slip is none
+  claim crank.stroke == old crank.stroke and @crank == crank.position()
+  claim @now - old @now == crank.elapsed - old crank.elapsed
+
+  ticks = crank.ticks_inside(@row.calm)
+  crank.skip(ticks)
+  @crank = crank.position()
+  @now += ticks
+}
+
+fn Machine.tick(edit self, crank: Position) {
+  proved require @is_cataloged()
+  claim if succeeds { @is_cataloged() and @row.blocks.size == old @row.blocks.size }
+  claim @crank == crank and @now == old @now + 1
+
+  // A slip is under way exactly when some block is sliding or overloaded, and it's dated from the
+  // first such tick.
+  claim if succeeds { (@slip is none) == all_hold(old @row.blocks, crank) }
+  claim if succeeds and old @slip is none and @slip is some(onset) { onset.tick == @now }
+
+  @crank = crank
+  @now += 1
+  is_moving = @row.tick(crank)
+  if is_moving and @slip is none {
+    block = @row.blocks.find_where(block => not block.is_stuck()) else panic("no block broke loose")
+    @slip = Onset { tick: @now, crank, block }
+  } else if not is_moving and @slip is some(onset) {
+    @catalog.record(onset, @now - onset.tick, @row.blocks)
+    @slip = none
+  }
+}

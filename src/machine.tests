@@ -1,0 +1,92 @@
+import random
+import ./block { Mass, Settings, newton }
+import ./exhibit { Action }
+import ./model
+import ./units { metre, millimetre, second, year }
+
+fn between(edit rng: random.Rng, low: Int, high: Int) -> Int { low + rng.below(high - low + 1) }
+
+// Stiff springs and weak grips, so that a few seconds hold many slips. Some springs and links are
+// missing, and the strokes go both ways, wait, and end in the middle of a slip.
+fn random_exhibit(seed: u32) -> Exhibit {
+  var rng = random.new(seed), blocks = List<Settings>(), actions = List<Action>(), crank = 0
+  for _ in 0..between(edit rng, 1, 7) {
+    blocks.push(Settings {
+      mass: between(edit rng, 100, 400),
+      spring: if rng.below(6) == 0 { 0 } else { between(edit rng, 300, 3000) },
+      link: if rng.below(6) == 0 { 0 } else { between(edit rng, 1, 3000) },
+      grip: between(edit rng, newton / 2, 3 * newton),
+      sliding: between(edit rng, 10, 99),
+    })
+  }
+
+  for _ in 0..between(edit rng, 1, 4) {
+    if rng.below(4) > 0 { crank += between(edit rng, -4 * millimetre, 8 * millimetre) }
+    longest = if rng.below(4) == 0 { 20 } else { 3 * second }
+    actions.push(:turn(crank, between(edit rng, 1, longest)))
+  }
+
+  Exhibit { blocks, actions }
+}
+
+test "skipping gives exactly what stepping through every tick does" (seed: u32) {
+  exhibit = random_exhibit(seed)
+  expect run(exhibit) == model.run(exhibit)
+}
+
+test "the random exhibits have slips of every kind to compare" {
+  var slips = List<Slip>()
+  for seed in 0..30 { slips.append(run(random_exhibit(u32(seed))).slips) }
+  expect slips.size > 100
+  expect slips.any(slip => slip.movements.size == 1) and slips.any(slip => slip.movements.size > 4)
+  expect slips.any(slip => slip.movements.any(movement => movement.distance < 0))
+}
+
+type FewBlocks = List<Settings> where it.size <= 6
+type Jerk = Int where -3 * millimetre <= it <= 3 * millimetre
+
+const lone = Settings { spring: 100, grip: 4 * newton, sliding: 75 }
+
+test "a crank that stops at the very limit of a grip leaves the block stuck" {
+  held = run(Exhibit { blocks: [lone], actions: [:turn(40_000, year), :turn(40_000, year)] })
+  expect held == Outcome { slips: [], offsets: [0], crank: 40_000, ticks: 2 * year }
+}
+
+test "a slip that begins in the script's last tick is finished and cataloged" {
+  outcome = run(Exhibit { blocks: [lone], actions: [:turn(40_001, year)] })
+  expect outcome.slips.map(slip => slip.onset) == [Onset { tick: year, crank: 40_001, block: 0 }]
+  expect outcome.offsets == [20_002]
+}
+
+// The crank doesn't move during so slow a slip, so each is the same, and comes on an exact tick.
+test "slips over a million years come exactly on time" {
+  outcome = run(Exhibit { blocks: [lone], actions: [:turn(metre, 1_000_000 * year)] })
+  expect outcome.slips.size == 48
+  for i, slip in outcome.slips { expect slip.onset.tick == (40_001 + i * 20_002) * year }
+}
+
+test "the liveliest blocks come to rest" {
+  lively = Settings { mass: 100, spring: 10_000, link: 10_000, grip: newton / 2, sliding: 10 }
+  blocks = [lively, Settings { ..lively, spring: 0 }, lively, Settings { ..lively, mass: 10_000 }]
+  exhibit = Exhibit { blocks, actions: [:turn(each(51, 300, 2000), 1)] }
+  expect run(exhibit) == model.run(exhibit)
+}
+
+test "a swinging block never gains energy" (mass: Mass) {
+  lively = Settings { mass, spring: 10_000, grip: newton / 2, sliding: 10 }
+  var row = Row.new([lively]), ticks = 0
+  while row.tick(5 * millimetre) {
+    ticks += 1
+    expect (row.blocks[0].offset - 5 * millimetre).abs() <= 5100 and ticks < 60 * second
+  }
+}
+
+test "any row comes to rest after a jerk" (blocks: FewBlocks, jerk: Jerk) {
+  var row = Row.new(blocks), ticks = 0
+  while row.tick(jerk) {
+    ticks += 1
+    expect ticks < 3600 * second
+  }
+
+  expect row.is_asleep(jerk)
+}
