@@ -2,17 +2,23 @@
 import ./units { Position, Span, track_length }
 
 pub const newton = 1_000_000
-pub const max_stiffness = 10_000
 
 // The lightest block on the stiffest springs takes 9 ticks to swing, so a tick is short enough to
 // be stable.
-pub type Mass = Int where 100 <= it <= 10_000
+pub const min_mass = 100
+pub const max_mass = 10_000
+pub const max_stiffness = 10_000
+pub type Mass = Int where min_mass <= it <= max_mass
 pub type Stiffness = Int where 0 <= it <= max_stiffness
 
 // The least friction is more than the springs can change by when an offset is rounded to 1 µm, so
 // rounding can't keep a block moving.
-pub type Grip = Int where newton / 2 <= it <= 1000 * newton
-pub type SlidingPercent = Int where 10 <= it <= 99
+pub const min_grip = newton / 2
+pub const max_grip = 1000 * newton
+pub const min_sliding = 10
+pub const max_sliding = 99
+pub type Grip = Int where min_grip <= it <= max_grip
+pub type SlidingPercent = Int where min_sliding <= it <= max_sliding
 
 pub const max_pull = max_stiffness * 2 * track_length
 pub type Pull = Int where -2 * max_pull <= it <= 2 * max_pull
@@ -41,8 +47,8 @@ pub type Block {
   pub readonly spring: Stiffness,
   pub readonly link: Stiffness,
   pub readonly grip: Grip,
-  friction: Int where 0 <= it <= 1000 * newton,
-  speed_per_momentum: Int where 0 <= it <= whole_micrometre / 100_000,
+  friction: Int where 0 <= it <= max_grip,
+  speed_per_momentum: Int where 0 <= it <= whole_micrometre / (1000 * min_mass),
   pub readonly offset: Position = 0,
   pub readonly momentum: Momentum = 0,
 

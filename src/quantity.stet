@@ -14,7 +14,8 @@ pub table Measure | example: Str {
   count           | "a whole number"
 }
 
-data Unit { measure: Measure, symbol: Text, size: Int where 1 <= it <= year }
+pub type UnitSize = Int where 1 <= it <= year
+data Unit { measure: Measure, symbol: Text, size: UnitSize }
 
 // Each measure's units are in order, from the smallest.
 const all_units: List<Unit> = [
@@ -43,13 +44,16 @@ pub type Unreadable = malformed | too_fine | too_large
 const digits = ascii_set("0123456789")
 const number_characters = ascii_set("0123456789.")
 
+pub fn unit_size(measure: Measure, symbol: Str) -> UnitSize? {
+  all_units.first_where(unit => unit.measure == measure and unit.symbol == symbol)?.size
+}
+
 // Returns the amount in the machine's own units.
 pub fn parse(measure: Measure, word: Str) -> Int fails Unreadable {
   unsigned = word.trim_prefix("-")
   number = unsigned.first_bytes(unsigned.skip(0, number_characters))
   symbol = unsigned.trim_prefix(number)
-  unit = all_units.first_where(unit => unit.measure == measure and unit.symbol == symbol)
-    else fail :malformed
+  size = unit_size(measure, symbol) else fail :malformed
 
   (whole, after_point) = number.cut('.')
   decimals = after_point else "0"
@@ -58,14 +62,14 @@ pub fn parse(measure: Measure, word: Str) -> Int fails Unreadable {
   // From the last decimal back, every partial amount is whole if the full one is.
   var fraction = 0
   for digit in reverse decimals.bytes {
-    invariant 0 <= fraction <= unit.size
+    invariant 0 <= fraction <= size
 
-    tenfold = (digit.to_digit(10) else panic("it was tested above")) * unit.size + fraction
+    tenfold = (digit.to_digit(10) else panic("it was tested above")) * size + fraction
     if tenfold % 10 != 0 { fail :too_fine }
     fraction = tenfold / 10
   }
 
-  amount = whole.to_int()?.checked_mul(unit.size)?.checked_add(fraction) else fail :too_large
+  amount = whole.to_int()?.checked_mul(size)?.checked_add(fraction) else fail :too_large
   if unsigned.size < word.size { amount.checked_mul(-1) else fail :too_large } else { amount }
 }
 

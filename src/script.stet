@@ -1,0 +1,184 @@
+// Reads a script, which sets up an exhibit and then works its crank. README.md gives the language.
+import ./block { Settings }
+import ./exhibit { Exhibit }
+import ./quantity { Measure }
+import ./units { Position, Ticks, max_ticks, track_length }
+
+// This is only here so that a slip of the finger doesn't use up all of the memory.
+const max_blocks = 1_000_000
+
+pub data Mistake { line: Int, message: Text }
+
+pub fn parse(text: Str) -> Exhibit fails Mistake {
+  var draft = Draft {}
+  for index, source in text.lines() {
+    var line = Line { number: index + 1, words: source.cut('#').0.words().list() }
+    if line.next() is some(command) { draft.read(command, edit line) }
+  }
+
+  if draft.exhibit.blocks.is_empty() { fail Mistake { line: 1, message: needs_blocks } }
+  draft.exhibit
+}
+
+const needs_blocks = "a script has to begin with its row of blocks, as in: blocks 8"
+
+table Command | is_setup: Bool {
+  blocks      | true
+  block       | true
+  crank       | false
+  wait        | false
+}
+
+// The exhibit so far, and where its actions leave the crank and the clock.
+type Draft { exhibit: Exhibit = Exhibit { blocks: [] }, crank: Position = 0, ticks: Ticks = 0 }
+
+fn Draft.read(edit self, word: Str, edit line: Line) {
+  command = Command.from_name(word)
+    else fail line.unexpected(one_of(Command.all.map(command => command.name)), word)
+  if command is not :blocks and @exhibit.blocks.is_empty() { fail line.mistake(needs_blocks) }
+  if command.is_setup and not @exhibit.actions.is_empty() {
+    fail line.mistake("the exhibit has to be set up before it runs, so move this line up")
+  }
+
+  match command {
+    :blocks => @read_row(edit line)
+    :block => @read_block_changes(edit line)
+    :crank => @read_crank(edit line)
+    :wait => {
+      duration = line.amount("the wait", :time, 1, max_ticks)
+      @add_turn(line, 0, duration)
+    }
+  }
+
+  if line.next() is some(extra) { fail line.unexpected("the end of the line", extra) }
+}
+
+fn Draft.read_row(edit self, edit line: Line) {
+  if not @exhibit.blocks.is_empty() { fail line.mistake("there's already a row of blocks") }
+  count = line.amount("the number of blocks", :count, 1, max_blocks)
+  @exhibit.blocks = List.filled(count, Settings {})
+  read_settings(edit line, edit @exhibit.blocks[..])
+}
+
+fn Draft.read_block_changes(edit self, edit line: Line) {
+  (from, to) = line.word("a block, such as 3, or a run of them, such as 3-5").cut('-')
+  first = @block_named(line, from)
+  last = @block_named(line, to else from)
+  if last < first {
+    fail line.mistake("a run of blocks has to go upward, as 3-5 does")
+  }
+
+  read_settings(edit line, edit @exhibit.blocks[first..last + 1])
+}
+
+fn Draft.block_named(self, line: Line, word: Str) -> Size {
+  line.amount_in(word, "the block", :count, 1, @exhibit.blocks.size) - 1
+}
+
+fn read_settings(edit line: Line, edit blocks: [Settings]) {
+  while line.next() is some(name) {
+    match name {
+      "mass" => {
+        mass = line.amount(name, :mass, block.min_mass, block.max_mass)
+        for edit settings in blocks { settings.mass = mass }
+      }
+      "spring" => {
+        spring = line.amount(name, :stiffness, 0, block.max_stiffness)
+        for edit settings in blocks { settings.spring = spring }
+      }
+      "link" => {
+        link = line.amount(name, :stiffness, 0, block.max_stiffness)
+        for edit settings in blocks { settings.link = link }
+      }
+      "grip" => {
+        grip = line.amount(name, :force, block.min_grip, block.max_grip)
+        for edit settings in blocks { settings.grip = grip }
+      }
+      "sliding" => {
+        sliding = line.amount(name, :share, block.min_sliding, block.max_sliding)
+        for edit settings in blocks { settings.sliding = sliding }
+      }
+      else => fail line.unexpected("mass, spring, link, grip or sliding", name)
+    }
+  }
+}
+
+fn Draft.read_crank(edit self, edit line: Line) {
+  distance = line.amount("the distance", :length, -2 * track_length, 2 * track_length)
+  if distance == 0 { fail line.mistake("to hold the crank still, use wait") }
+  duration = match line.word("over or at") {
+    "over" => line.amount("the time", :time, 1, max_ticks)
+    "at" => read_time_at_speed(edit line, distance.abs())
+    other => fail line.unexpected("over or at", other)
+  }
+
+  @add_turn(line, distance, duration)
+}
+
+// Rounds up to a whole tick, so that the crank is never faster than the script says.
+fn read_time_at_speed(edit line: Line, distance: Int) -> Int {
+  example = "a speed, such as 2mm/s or 27mm/y"
+  word = line.word(example)
+  (length, some(symbol)) = word.cut('/') else fail line.unexpected(example, word)
+  period = quantity.unit_size(:time, symbol) else fail line.unexpected(example, word)
+  step = line.amount_in(length, "the speed's length", :length, 1, track_length)
+  distance.mul_div(period, step, :up) else fail line.too_long()
+}
+
+fn Draft.add_turn(edit self, line: Line, distance: Int, duration: Int) {
+  @crank = Position.of(@crank + distance)
+    else fail line.mistake("the crank would leave the track, which runs 1000km each way")
+  if duration > max_ticks - @ticks { fail line.too_long() }
+  @ticks += duration
+  @exhibit.actions.push(:turn(@crank, duration))
+}
+
+// The words of one line, and how many have been read.
+type Line { number: Int, words: List<Str>, used: Size = 0 }
+
+fn Line.next(edit self) -> Text? {
+  word: Text = try @words.get(@used)
+  @used += 1
+  word
+}
+
+fn Line.word(edit self, wanted: Str) -> Text {
+  @next() else fail @mistake("expected {wanted}, but the line ended")
+}
+
+fn Line.amount(edit self, name: Str, measure: Measure, low: Int, high: Int) -> Int {
+  word = @word(measure.example)
+  @amount_in(word, name, measure, low, high)
+}
+
+fn Line.amount_in(self, word: Str, name: Str, measure: Measure, low: Int, high: Int) -> Int {
+  claim if succeeds { low <= result <= high }
+
+  amount = quantity.parse(measure, word) catch reason {
+    fail match reason {
+      :malformed => @unexpected(measure.example, word)
+      :too_fine => @mistake("{word} is finer than the machine can measure")
+      :too_large => @out_of_range(name, measure, low, high)
+    }
+  }
+
+  if amount < low or amount > high { fail @out_of_range(name, measure, low, high) }
+  amount
+}
+
+fn Line.mistake(self, message: Str) -> Mistake { Mistake { line: @number, message } }
+
+fn Line.unexpected(self, wanted: Str, found: Str) -> Mistake {
+  @mistake("expected {wanted}, but found '{found}'")
+}
+
+fn Line.out_of_range(self, name: Str, measure: Measure, low: Int, high: Int) -> Mistake {
+  from = quantity.format(measure, low)
+  @mistake("{name} has to be from {from} to {quantity.format(measure, high)}")
+}
+
+fn Line.too_long(self) -> Mistake { @mistake("the script would last over 100 million years") }
+
+fn one_of(names: [Str]) -> Text {
+  "{names[..names.size - 1].join(", ")} or {names[names.size - 1]}"
+}
