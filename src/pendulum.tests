@@ -1,0 +1,43 @@
+import math { tau }
+import ./block { Settings, newton }
+
+const stuck = Block.new(Settings {})
+
+fn released(period: Period, damping: Damping, micrometres: Int) -> Pendulum {
+  Pendulum { ..Pendulum.new(period, damping), lean: micrometres * (1 << length_bits) }
+}
+
+test "a free swing has the textbook's period and decay" {
+  period = each(200, 1000, 5000)
+  damping = each(1, 5, 20)
+  var pendulum = released(period, damping, 50_000)
+  ratio = F64(damping) / 100.0
+  damped_period = F64(period) / (1.0 - ratio * ratio).sqrt()
+  for _ in 0..damped_period.round().to_int_clamped(0, 10_000) { pendulum.tick(stuck) }
+
+  expected = 50_000.0 * (-ratio * tau * damped_period / F64(period)).exp()
+  expect (F64(pendulum.sway()) - expected).abs() < 0.01 * expected
+}
+
+// It has to lag by acceleration / frequency^2, which is 2 m/s^2 over (2 pi / 0.5 s)^2.
+test "a block that speeds up steadily leaves the weight behind" {
+  var block = Block.new(Settings { mass: 500, grip: newton, sliding: 50 })
+  var pendulum = Pendulum.new(500, 100)
+  for _ in 0..2000 {
+    _ = block.tick(3 * newton / 2)
+    pendulum.tick(block)
+  }
+
+  expect pendulum.sway() == -12_665
+}
+
+test "every pendulum comes to an exact rest" (period: Period, damping: Damping, lean: i16) {
+  var pendulum = released(period, damping, lean), ticks = 0
+  while not pendulum.is_still() {
+    pendulum.tick(stuck)
+    ticks += 1
+    expect ticks < 100 * period
+  }
+
+  expect pendulum.sway() == 0
+}
