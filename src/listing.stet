@@ -1,18 +1,28 @@
 // Prints the catalog. Every movement is given to the micrometre, so that a reader can add them up.
 import ./catalog { Movement, Slip }
+import ./exhibit { Exhibit }
 import ./machine { Outcome }
 import ./quantity { clock, thousandths }
 
 const movements_per_line = 5
 
-pub fn print<E>(outcome: Outcome, print_line: fn(Str) fails E) {
+pub fn print<E>(exhibit: Exhibit, outcome: Outcome, print_line: fn(Str) fails E) {
   print_line("CATALOG OF SLIPS")
   print_line("Movements are in mm, and [3] is block 3.")
   print_line("")
   if outcome.slips.is_empty() { print_line("Nothing slipped.") }
+  var falls = outcome.falls[..]
   for index, slip in outcome.slips {
     print_line(heading(index + 1, slip))
     print_movements(slip.movements, print_line)
+
+    // A tower may fall after the slip has ended, while it's still swaying.
+    next_onset = outcome.slips.get(index + 1)?.onset.tick else Int.max_value()
+    while falls.first() is some(fall) and fall.tick < next_onset {
+      delay = thousandths(fall.tick - slip.onset.tick)
+      print_line("   {exhibit.towers[fall.tower].name} fell, {delay} s after the slip began")
+      falls = falls[1..]
+    }
   }
 
   print_line("")
@@ -22,6 +32,16 @@ pub fn print<E>(outcome: Outcome, print_line: fn(Str) fails E) {
     List.filled_by(offsets.size, i => Movement { block: i, distance: offsets[i] }),
     print_line,
   )
+
+  if not exhibit.towers.is_empty() { print_line("") }
+  for i, tower in outcome.towers {
+    design = exhibit.towers[i]
+    state = if tower.is_standing { "is standing" } else { "is down" }
+    print_line(
+      "{design.name}, on block {design.block + 1}, {state}. Its widest sway was "
+        + "{thousandths(tower.widest_sway)} mm, and its limit is {thousandths(design.limit)} mm."
+    )
+  }
 }
 
 fn heading(number: Int, slip: Slip) -> Text {

@@ -4,11 +4,16 @@ import ./catalog { Catalog, Onset, Slip, total_moved }
 import ./crank { Crank, Stroke, position_at }
 import ./exhibit { Exhibit, StrokeTicks }
 import ./row { Row, all_hold }
+import ./shaking { Fall, Shaking }
 import ./units { Position }
+
+pub data TowerReport { widest_sway: Int, is_standing: Bool }
 
 pub data Outcome {
   slips: List<Slip>,
   offsets: List<Position>,
+  falls: List<Fall> = [],
+  towers: List<TowerReport> = [],
   crank: Position,
   ticks: Int,  // until the script had ended and everything was at rest
 }
@@ -20,12 +25,18 @@ pub fn run(exhibit: Exhibit) -> Outcome {
       and every block, offset in result.offsets { offset == total_moved(result.slips, block) }
   }
 
-  var machine = Machine { row: Row.new(exhibit.blocks), catalog: Catalog.new(exhibit.blocks.size) }
+  var machine = Machine {
+    row: Row.new(exhibit.blocks),
+    catalog: Catalog.new(exhibit.blocks.size),
+    shaking: Shaking.new(exhibit),
+  }
+
   for action in exhibit.actions {
     invariant machine.is_cataloged() and machine.row.blocks.size == exhibit.blocks.size
 
     match action {
       :turn(to, duration) => machine.turn(to, duration)
+      :rebuild => machine.shaking.rebuild(machine.row.blocks)
     }
   }
 
@@ -35,9 +46,15 @@ pub fn run(exhibit: Exhibit) -> Outcome {
     machine.tick(machine.crank)
   }
 
+  machine.now += machine.shaking.ring_down(machine.row.blocks, machine.now, Int.max_value())
   Outcome {
     slips: machine.catalog.slips,
     offsets: machine.row.blocks.map(block => block.offset),
+    falls: machine.shaking.falls,
+    towers: machine.shaking.towers.map(tower => TowerReport {
+      widest_sway: tower.widest_sway,
+      is_standing: tower.is_standing,
+    }),
     crank: machine.crank,
     ticks: machine.now,
   }
@@ -46,6 +63,7 @@ pub fn run(exhibit: Exhibit) -> Outcome {
 type Machine {
   row: Row,
   catalog: Catalog,
+  shaking: Shaking,
   crank: Position = 0,
   now: Int = 0,
   slip: Onset? = none,  // the one that's under way
@@ -95,6 +113,7 @@ fn Machine.skip_quiet(edit self, edit crank: Crank) {
   claim @now - old @now == crank.elapsed - old crank.elapsed
 
   ticks = crank.ticks_inside(@row.calm)
+  _ = @shaking.ring_down(@row.blocks, @now, ticks)
   crank.skip(ticks)
   @crank = crank.position()
   @now += ticks
@@ -113,6 +132,7 @@ fn Machine.tick(edit self, crank: Position) {
   @crank = crank
   @now += 1
   is_moving = @row.tick(crank)
+  @shaking.tick(@row.blocks, @now)
   if is_moving and @slip is none {
     block = @row.blocks.find_where(block => not block.is_stuck()) else panic("no block broke loose")
     @slip = Onset { tick: @now, crank, block }

@@ -2,6 +2,7 @@ import random
 import ./block { Mass, Settings, newton }
 import ./exhibit { Action }
 import ./model
+import ./tower { Design }
 import ./units { metre, millimetre, second, year }
 
 fn between(edit rng: random.Rng, low: Int, high: Int) -> Int { low + rng.below(high - low + 1) }
@@ -24,9 +25,21 @@ fn random_exhibit(seed: u32) -> Exhibit {
     if rng.below(4) > 0 { crank += between(edit rng, -4 * millimetre, 8 * millimetre) }
     longest = if rng.below(4) == 0 { 20 } else { 3 * second }
     actions.push(:turn(crank, between(edit rng, 1, longest)))
+    if rng.below(3) == 0 { actions.push(:rebuild) }
   }
 
-  Exhibit { blocks, actions }
+  var towers = List<Design>()
+  for i in 0..rng.below(3) {
+    towers.push(Design {
+      name: "T{i}",
+      block: rng.below(blocks.size),
+      period: between(edit rng, 50, 400),
+      damping: between(edit rng, 5, 60),
+      limit: between(edit rng, 200, 4 * millimetre),
+    })
+  }
+
+  Exhibit { blocks, towers, actions }
 }
 
 test "skipping gives exactly what stepping through every tick does" (seed: u32) {
@@ -34,9 +47,14 @@ test "skipping gives exactly what stepping through every tick does" (seed: u32) 
   expect run(exhibit) == model.run(exhibit)
 }
 
-test "the random exhibits have slips of every kind to compare" {
-  var slips = List<Slip>()
-  for seed in 0..30 { slips.append(run(random_exhibit(u32(seed))).slips) }
+test "the random exhibits have slips and falls of every kind to compare" {
+  outcomes = List.filled_by(30, seed => run(random_exhibit(u32(seed))))
+  expect outcomes.any(outcome => outcome.falls.size > outcome.towers.size)
+  expect outcomes.any(
+    outcome => outcome.falls.is_empty() and outcome.towers.any(tower => tower.widest_sway > 0)
+  )
+
+  slips = outcomes.flat_map(outcome => outcome.slips)
   expect slips.size > 100
   expect slips.any(slip => slip.movements.size == 1) and slips.any(slip => slip.movements.size > 4)
   expect slips.any(slip => slip.movements.any(movement => movement.distance < 0))
@@ -89,4 +107,18 @@ test "any row comes to rest after a jerk" (blocks: FewBlocks, jerk: Jerk) {
   }
 
   expect row.is_asleep(jerk)
+}
+
+// The slip takes 0.22 s, which shakes a tower of 0.4 s far harder than one of 0.05 s.
+test "a slip fells the tower that's in tune with it, and only shakes those on its own block" {
+  towers = [
+    Design { name: "Tuned", block: 0, period: 400, limit: 10 * millimetre },
+    Design { name: "Squat", block: 0, period: 50, limit: 10 * millimetre },
+    Design { name: "Far", block: 1, period: 400, limit: 1 },
+  ]
+  blocks = [lone, Settings { grip: 100 * newton }].map(block => Settings { ..block, link: 0 })
+  outcome =
+    run(Exhibit { blocks, towers: copy towers[..], actions: [:turn(50 * millimetre, year)] })
+  expect outcome.towers.map(tower => tower.is_standing) == [false, true, true]
+  expect outcome.towers[1].widest_sway > 0 and outcome.towers[2].widest_sway == 0
 }

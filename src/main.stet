@@ -5,6 +5,7 @@
 import cli
 import io
 import system
+import ./exhibit { Exhibit }
 import ./listing
 import ./machine { Outcome }
 import ./script
@@ -14,8 +15,8 @@ data Options { script: cli.File? }
 
 Options is cli.Cli { script as "SCRIPT" }
 
-fn print_report(outcome: Outcome, print_line: fn(Str) fails io.Error) {
-  listing.print(outcome, print_line)
+fn print_report(exhibit: Exhibit, outcome: Outcome, print_line: fn(Str) fails io.Error) {
+  listing.print(exhibit, outcome, print_line)
 }
 
 // Prints the message on standard error, with any control characters escaped, and returns the code.
@@ -35,7 +36,7 @@ fn main() -> u8 {
     return complain(1, "a block was flung off the track, so try a gentler stroke of the crank")
   }
 
-  io.with_stdout(add => print_report(outcome, line => add("{line}\n"))) catch e {
+  io.with_stdout(add => print_report(exhibit, outcome, line => add("{line}\n"))) catch e {
     return complain(3, "the output is incomplete: {e.text()}")
   }
 

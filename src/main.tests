@@ -29,6 +29,23 @@ test "a catalog worked by hand" with scenarios {
   })
 }
 
+test "a tower's fall is listed under the slip that caused it" with scenarios {
+  input = """
+    blocks 1 spring 100N/m grip 4N sliding 75%
+    tower Chimney on 1 limit 10mm
+    crank 70mm at 1mm/y
+    rebuild
+    crank 15mm at 1mm/y
+    rebuild
+    """
+  with_tool(() => {
+    lines = run_command("", input: input).stdout.lines().map(line => line.trim().first_bytes(12))
+    events = lines.filter(line => line.starts_with("Slip") or line.starts_with("Chimney"))
+    expect events.join("|")
+      == "Slip 1 at 40|Chimney fell|Slip 2 at 60|Slip 3 at 80|Chimney fell|Chimney, on "
+  })
+}
+
 // Adds up the printed movements of each block, in micrometres.
 fn printed_totals(text: Str) -> Map<Text, Int> {
   var totals = Map<Text, Int>()

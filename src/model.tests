@@ -3,10 +3,31 @@
 import ./block { Settings }
 import ./catalog { Movement, Onset, Slip }
 import ./exhibit { Exhibit }
-import ./machine { Outcome }
+import ./machine { Outcome, TowerReport }
+import ./shaking { Fall }
 import ./units { Position }
 
 const unit = 1 << 36
+
+// Its lean and speed are measured from its block, in 2^-20 µm.
+type Weight { period: Int, damping: Int, lean: Int = 0, speed: Int = 0, ground: Int = 0 }
+
+fn Weight.swing(edit self, ground: Int, is_ground_stuck: Bool) {
+  frequency = 26_986_075_409 / @period
+  spring = i128(frequency * frequency / (1 << 32)) * i128(@lean)
+  drag = i128(2 * @damping * frequency / 100) * i128(@speed)
+  @speed += @ground - ground - Int((spring + drag) >> 32)
+  @ground = ground
+  @lean += @speed
+  if is_ground_stuck and @sway().abs() < 100 and @speed.abs() < frequency * 100 / (1 << 12) {
+    @lean = 0
+    @speed = 0
+  }
+}
+
+fn Weight.sway(self) -> Int { @lean / (1 << 20) }
+
+fn Weight.is_moving(self) -> Bool { @lean != 0 or @speed != 0 or @ground != 0 }
 
 type Model {
   exhibit: Exhibit,
@@ -14,6 +35,9 @@ type Model {
   momenta: List<Int>,
   slid: List<Int>,   // since the block broke loose, in 2^-36 µm
   moved: List<Int>,  // in the current slip
+  weights: List<Weight>,
+  towers: List<TowerReport>,
+  falls: List<Fall> = [],
   crank: Int = 0,
   now: Int = 0,
   onset: Onset? = none,
@@ -49,6 +73,37 @@ fn Model.slide(edit self, i: Int, load: Int) {
   @moved[i] += nearest_micrometre(@slid[i]) - before
 }
 
+fn Model.ground(self, i: Int) -> Int { speed(@exhibit.blocks[i], @momenta[i]).floor_div(1 << 16) }
+
+fn Model.shake_towers(edit self) {
+  for i, design in @exhibit.towers {
+    if not @towers[i].is_standing { continue }
+    @weights[i].swing(@ground(design.block), @momenta[design.block] == 0)
+    sway = @weights[i].sway().abs()
+    @towers[i].widest_sway = max(@towers[i].widest_sway, sway)
+    if sway > design.limit {
+      @towers[i].is_standing = false
+      @falls.push(Fall { tower: i, tick: @now })
+    }
+  }
+}
+
+fn Model.rebuild(edit self) {
+  for i, design in @exhibit.towers {
+    if @towers[i].is_standing { continue }
+    @towers[i].is_standing = true
+    @weights[i] = Weight { ..@weights[i], lean: 0, speed: 0, ground: @ground(design.block) }
+  }
+}
+
+fn Model.is_shaking(self) -> Bool {
+  for i, weight in @weights {
+    if @towers[i].is_standing and weight.is_moving() { return true }
+  }
+
+  false
+}
+
 fn Model.tick(edit self) {
   @now += 1
   loads = List.filled_by(@offsets.size, i => @load(i))
@@ -60,6 +115,7 @@ fn Model.tick(edit self) {
     @slide(i, load)
   }
 
+  @shake_towers()
   if not is_moving and @onset is some(onset) {
     all = List.filled_by(loads.size, i => Movement { block: i, distance: @moved[i] })
     movements = all.filter(movement => movement.distance != 0)
@@ -77,10 +133,13 @@ pub fn run(exhibit: Exhibit) -> Outcome {
     momenta: zeros,
     slid: zeros,
     moved: zeros,
+    weights: exhibit.towers.map(tower => Weight { period: tower.period, damping: tower.damping }),
+    towers: exhibit.towers.map(_ => TowerReport { widest_sway: 0, is_standing: true }),
   }
 
   for action in exhibit.actions {
     match action {
+      :rebuild => model.rebuild()
       :turn(to, duration) => {
         from = model.crank
         for tick in 1..=duration {
@@ -91,6 +150,13 @@ pub fn run(exhibit: Exhibit) -> Outcome {
     }
   }
 
-  while model.onset is not none { model.tick() }
-  Outcome { slips: model.slips, offsets: model.offsets, crank: model.crank, ticks: model.now }
+  while model.onset is not none or model.is_shaking() { model.tick() }
+  Outcome {
+    slips: model.slips,
+    offsets: model.offsets,
+    falls: model.falls,
+    towers: model.towers,
+    crank: model.crank,
+    ticks: model.now,
+  }
 }

@@ -1,7 +1,9 @@
 // Reads a script, which sets up an exhibit and then works its crank. README.md gives the language.
 import ./block { Settings }
 import ./exhibit { Exhibit }
+import ./pendulum { max_period, min_period }
 import ./quantity { Measure }
+import ./tower { Design, max_limit }
 import ./units { Position, Ticks, max_ticks, track_length }
 
 // This is only here so that a slip of the finger doesn't use up all of the memory.
@@ -25,12 +27,19 @@ const needs_blocks = "a script has to begin with its row of blocks, as in: block
 table Command | is_setup: Bool {
   blocks      | true
   block       | true
+  tower       | true
   crank       | false
   wait        | false
+  rebuild     | false
 }
 
 // The exhibit so far, and where its actions leave the crank and the clock.
-type Draft { exhibit: Exhibit = Exhibit { blocks: [] }, crank: Position = 0, ticks: Ticks = 0 }
+type Draft {
+  exhibit: Exhibit = Exhibit { blocks: [] },
+  tower_names: Set<Text> = Set(),
+  crank: Position = 0,
+  ticks: Ticks = 0,
+}
 
 fn Draft.read(edit self, word: Str, edit line: Line) {
   command = Command.from_name(word)
@@ -43,6 +52,8 @@ fn Draft.read(edit self, word: Str, edit line: Line) {
   match command {
     :blocks => @read_row(edit line)
     :block => @read_block_changes(edit line)
+    :tower => @read_tower(edit line)
+    :rebuild => @exhibit.actions.push(:rebuild)
     :crank => @read_crank(edit line)
     :wait => {
       duration = line.amount("the wait", :time, 1, max_ticks)
@@ -101,6 +112,34 @@ fn read_settings(edit line: Line, edit blocks: [Settings]) {
       else => fail line.unexpected("mass, spring, link, grip or sliding", name)
     }
   }
+}
+
+// Reads a place, such as "on 3".
+fn Draft.read_place(self, edit line: Line) -> Size {
+  wanted = "a place, such as: on 3"
+  word = line.word(wanted)
+  if word != "on" { fail line.unexpected(wanted, word) }
+  number = line.word("a block, such as 3")
+  @block_named(line, number)
+}
+
+fn Draft.read_tower(edit self, edit line: Line) {
+  name = line.word("a name for the tower")
+  if name.chars.any(c => c.is_unsafe_to_print()) { fail line.mistake("that name can't be printed") }
+  if @tower_names.has(name) { fail line.mistake("there's already a tower called {name}") }
+
+  var design = Design { name, block: @read_place(edit line) }
+  while line.next() is some(word) {
+    match word {
+      "period" => design.period = line.amount(word, :time, min_period, max_period)
+      "damping" => design.damping = line.amount(word, :share, 1, 100)
+      "limit" => design.limit = line.amount(word, :length, 1, max_limit)
+      else => fail line.unexpected("period, damping or limit", word)
+    }
+  }
+
+  @tower_names.add(name)
+  @exhibit.towers.push(design)
 }
 
 fn Draft.read_crank(edit self, edit line: Line) {

@@ -7,15 +7,22 @@ test "a script with every command" {
 
     block 2-3 grip 5.5N  # a rough patch
     block 3 link 0N/m
+    tower Hāwea on 4 period 1.2s damping 5% limit 2cm
+    tower Shed on 1
     crank 20cm over 2min
     wait 5s
+    rebuild
     crank -54mm at 27mm/y
     """)
   usual = Settings { mass: 1000, spring: 50, link: 80, grip: 3_000_000, sliding: 60 }
   rough = Settings { ..usual, grip: 5_500_000 }
   expect exhibit.blocks == [usual, rough, Settings { ..rough, link: 0 }, usual]
+  expect exhibit.towers == [
+    Design { name: "Hāwea", block: 3, period: 1200, damping: 5, limit: 20_000 },
+    Design { name: "Shed", block: 0, period: 400, damping: 10, limit: 30_000 },
+  ]
   expect exhibit.actions
-    == [:turn(200_000, 2 * minute), :turn(200_000, 5 * second), :turn(146_000, 2 * year)]
+    == [:turn(200_000, 2 * minute), :turn(200_000, 5 * second), :rebuild, :turn(146_000, 2 * year)]
 }
 
 test "a speed that doesn't divide the distance rounds the time up" {
@@ -29,28 +36,33 @@ fn complaint(text: Str) -> Text {
 }
 
 test complaint {
-  ""                                    => "1: a script has to begin with its row of blocks, as in: blocks 8"
-  "\nwait 1s"                           => "2: a script has to begin with its row of blocks, as in: blocks 8"
-  "blocks 0"                            => "1: the number of blocks has to be from 1 to 1000000"
-  "blocks"                              => "1: expected a whole number, but the line ended"
-  "blocks 2\nblocks 2"                  => "2: there's already a row of blocks"
-  "blocks 2\nspin"                      => "2: expected blocks, block, crank or wait, but found 'spin'"
-  "blocks 2 weight 1kg"                 => "1: expected mass, spring, link, grip or sliding, but found 'weight'"
-  "blocks 2 mass 99g"                   => "1: mass has to be from 100g to 10kg"
-  "blocks 2 grip 4"                     => "1: expected a force, such as 4N, but found '4'"
-  "blocks 2 grip 0.4N"                  => "1: grip has to be from 500mN to 1000N"
-  "blocks 2 sliding 100%"               => "1: sliding has to be from 10% to 99%"
-  "blocks 2 link 0.5N/m"                => "1: 0.5N/m is finer than the machine can measure"
-  "blocks 2\nblock 1-3"                 => "2: the block has to be from 1 to 2"
-  "blocks 2\nblock 2-1"                 => "2: a run of blocks has to go upward, as 3-5 does"
-  "blocks 2\nwait 1s\nblock 1"          => "3: the exhibit has to be set up before it runs, so move this line up"
-  "blocks 2\nwait 0s"                   => "2: the wait has to be from 1ms to 100000000y"
-  "blocks 2\nwait 1s 2s"                => "2: expected the end of the line, but found '2s'"
-  "blocks 2\ncrank 0mm over 1s"         => "2: to hold the crank still, use wait"
-  "blocks 2\ncrank 1m in 1s"            => "2: expected over or at, but found 'in'"
-  "blocks 2\ncrank 1m at 1mm/2s"        => "2: expected a speed, such as 2mm/s or 27mm/y, but found '1mm/2s'"
-  "blocks 2\ncrank 1m at 0mm/s"         => "2: the speed's length has to be from 1um to 1000km"
-  "blocks 2\ncrank 1001km over 1y"      => "2: the crank would leave the track, which runs 1000km each way"
-  "blocks 2\ncrank 1000km at 1um/y"     => "2: the script would last over 100 million years"
-  "blocks 2\nwait 100000000y\nwait 1ms" => "3: the script would last over 100 million years"
+  ""                                     => "1: a script has to begin with its row of blocks, as in: blocks 8"
+  "\nwait 1s"                            => "2: a script has to begin with its row of blocks, as in: blocks 8"
+  "blocks 0"                             => "1: the number of blocks has to be from 1 to 1000000"
+  "blocks"                               => "1: expected a whole number, but the line ended"
+  "blocks 2\nblocks 2"                   => "2: there's already a row of blocks"
+  "blocks 2\nspin"                       => "2: expected blocks, block, tower, crank, wait or rebuild, but found 'spin'"
+  "blocks 2 weight 1kg"                  => "1: expected mass, spring, link, grip or sliding, but found 'weight'"
+  "blocks 2 mass 99g"                    => "1: mass has to be from 100g to 10kg"
+  "blocks 2 grip 4"                      => "1: expected a force, such as 4N, but found '4'"
+  "blocks 2 grip 0.4N"                   => "1: grip has to be from 500mN to 1000N"
+  "blocks 2 sliding 100%"                => "1: sliding has to be from 10% to 99%"
+  "blocks 2 link 0.5N/m"                 => "1: 0.5N/m is finer than the machine can measure"
+  "blocks 2\nblock 1-3"                  => "2: the block has to be from 1 to 2"
+  "blocks 2\nblock 2-1"                  => "2: a run of blocks has to go upward, as 3-5 does"
+  "blocks 2\nwait 1s\nblock 1"           => "3: the exhibit has to be set up before it runs, so move this line up"
+  "blocks 2\ntower A at 1"               => "2: expected a place, such as: on 3, but found 'at'"
+  "blocks 2\ntower A on 3"               => "2: the block has to be from 1 to 2"
+  "blocks 2\ntower A on 1 period 6s"     => "2: period has to be from 50ms to 5s"
+  "blocks 2\ntower A on 1\ntower A on 2" => "3: there's already a tower called A"
+  "blocks 2\ntower \u{1b}[2J on 1"       => "2: that name can't be printed"
+  "blocks 2\nwait 0s"                    => "2: the wait has to be from 1ms to 100000000y"
+  "blocks 2\nwait 1s 2s"                 => "2: expected the end of the line, but found '2s'"
+  "blocks 2\ncrank 0mm over 1s"          => "2: to hold the crank still, use wait"
+  "blocks 2\ncrank 1m in 1s"             => "2: expected over or at, but found 'in'"
+  "blocks 2\ncrank 1m at 1mm/2s"         => "2: expected a speed, such as 2mm/s or 27mm/y, but found '1mm/2s'"
+  "blocks 2\ncrank 1m at 0mm/s"          => "2: the speed's length has to be from 1um to 1000km"
+  "blocks 2\ncrank 1001km over 1y"       => "2: the crank would leave the track, which runs 1000km each way"
+  "blocks 2\ncrank 1000km at 1um/y"      => "2: the script would last over 100 million years"
+  "blocks 2\nwait 100000000y\nwait 1ms"  => "3: the script would last over 100 million years"
 }
