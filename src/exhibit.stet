@@ -1,12 +1,19 @@
 // What the user has set up, and what they want the crank to do. Blocks are counted from 0 here, and
 // from 1 in everything that the user reads or writes.
 import ./block { Settings }
+import ./drum { TurnTicks }
 import ./tower { Design }
-import ./units { Position, Ticks }
+import ./units { Position, Ticks, second }
 
 pub type StrokeTicks = Ticks where it > 0
 
 // A wait is a turn to where the crank already is.
 pub type Action = turn(to: Position, duration: StrokeTicks) | rebuild
 
-pub data Exhibit { blocks: List<Settings>, towers: List<Design> = [], actions: List<Action> = [] }
+pub data Exhibit {
+  blocks: List<Settings>,
+  towers: List<Design> = [],
+  pens: List<Size> = [],  // the blocks that have a seismograph
+  drum_turn: TurnTicks = 6 * second,
+  actions: List<Action> = [],
+}

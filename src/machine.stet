@@ -2,6 +2,7 @@
 // the quiet between slips in one calculation.
 import ./catalog { Catalog, Onset, Slip, total_moved }
 import ./crank { Crank, Stroke, position_at }
+import ./drum { Paper }
 import ./exhibit { Exhibit, StrokeTicks }
 import ./row { Row, all_hold }
 import ./shaking { Fall, Shaking }
@@ -14,6 +15,7 @@ pub data Outcome {
   offsets: List<Position>,
   falls: List<Fall> = [],
   towers: List<TowerReport> = [],
+  paper: Paper = Paper {},
   crank: Position,
   ticks: Int,  // until the script had ended and everything was at rest
 }
@@ -55,6 +57,7 @@ pub fn run(exhibit: Exhibit) -> Outcome {
       widest_sway: tower.widest_sway,
       is_standing: tower.is_standing,
     }),
+    paper: (take machine.shaking).into_paper(),
     crank: machine.crank,
     ticks: machine.now,
   }
@@ -132,12 +135,14 @@ fn Machine.tick(edit self, crank: Position) {
   @crank = crank
   @now += 1
   is_moving = @row.tick(crank)
-  @shaking.tick(@row.blocks, @now)
   if is_moving and @slip is none {
     block = @row.blocks.find_where(block => not block.is_stuck()) else panic("no block broke loose")
     @slip = Onset { tick: @now, crank, block }
+    @shaking.mark_slip()
   } else if not is_moving and @slip is some(onset) {
     @catalog.record(onset, @now - onset.tick, @row.blocks)
     @slip = none
   }
+
+  @shaking.tick(@row.blocks, is_moving, @now)
 }

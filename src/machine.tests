@@ -39,7 +39,8 @@ fn random_exhibit(seed: u32) -> Exhibit {
     })
   }
 
-  Exhibit { blocks, towers, actions }
+  pens = List.filled_by(rng.below(3), _ => Size(rng.below(blocks.size)))
+  Exhibit { blocks, towers, pens, drum_turn: between(edit rng, second, 9 * second), actions }
 }
 
 test "skipping gives exactly what stepping through every tick does" (seed: u32) {
@@ -121,4 +122,14 @@ test "a slip fells the tower that's in tune with it, and only shakes those on it
     run(Exhibit { blocks, towers: copy towers[..], actions: [:turn(50 * millimetre, year)] })
   expect outcome.towers.map(tower => tower.is_standing) == [false, true, true]
   expect outcome.towers[1].widest_sway > 0 and outcome.towers[2].widest_sway == 0
+}
+
+test "the drum stands still through the quiet, however long that is" {
+  papers = [1000 * second, 1000 * year].map(quiet => {
+    actions: List<Action> = [:turn(40_000, year), :turn(40_001, 1), :turn(40_001, quiet)]
+    run(Exhibit { blocks: [lone], pens: [0], actions }).paper
+  })
+
+  expect papers[0] == papers[1] and papers[0].slip_dots == [0]
+  expect 10 < papers[0].traces[0].size < 128 and papers[0].traces[0][0].low < 0
 }

@@ -2,6 +2,7 @@
 // slip's movements as they happen, and calls none of the real code.
 import ./block { Settings }
 import ./catalog { Movement, Onset, Slip }
+import ./drum { Ink, Paper }
 import ./exhibit { Exhibit }
 import ./machine { Outcome, TowerReport }
 import ./shaking { Fall }
@@ -38,6 +39,9 @@ type Model {
   weights: List<Weight>,
   towers: List<TowerReport>,
   falls: List<Fall> = [],
+  seismographs: List<Weight>,
+  paper: Paper,
+  paper_ticks: Int = 0,
   crank: Int = 0,
   now: Int = 0,
   onset: Onset? = none,
@@ -75,10 +79,30 @@ fn Model.slide(edit self, i: Int, load: Int) {
 
 fn Model.ground(self, i: Int) -> Int { speed(@exhibit.blocks[i], @momenta[i]).floor_div(1 << 16) }
 
-fn Model.shake_towers(edit self) {
-  for i, design in @exhibit.towers {
+fn Model.dot(self) -> Int { @paper_ticks * 128 / @exhibit.drum_turn }
+
+fn Model.draw(edit self, pen: Int, sway: Int) {
+  dot = @dot()
+  edit ink = @paper.traces[pen][dot]
+  ink = Ink { low: min(ink.low, sway), high: max(ink.high, sway) }
+}
+
+fn Model.shake(edit self, is_slipping: Bool) {
+  is_turning = is_slipping or @is_shaking()
+  dots = @dot() + 1
+  if is_turning {
+    for edit trace in @paper.traces { trace.grow_to(dots, drum.blank) }
+  }
+
+  for i, block in copy @exhibit.pens {
+    @seismographs[i].swing(@ground(block), @momenta[block] == 0)
+    if is_turning { @draw(i, @seismographs[i].sway()) }
+  }
+
+  for i, design in copy @exhibit.towers {
     if not @towers[i].is_standing { continue }
     @weights[i].swing(@ground(design.block), @momenta[design.block] == 0)
+    if is_turning { @draw(@seismographs.size + i, @weights[i].sway()) }
     sway = @weights[i].sway().abs()
     @towers[i].widest_sway = max(@towers[i].widest_sway, sway)
     if sway > design.limit {
@@ -86,6 +110,8 @@ fn Model.shake_towers(edit self) {
       @falls.push(Fall { tower: i, tick: @now })
     }
   }
+
+  if is_turning { @paper_ticks += 1 }
 }
 
 fn Model.rebuild(edit self) {
@@ -101,7 +127,7 @@ fn Model.is_shaking(self) -> Bool {
     if @towers[i].is_standing and weight.is_moving() { return true }
   }
 
-  false
+  @seismographs.any(weight => weight.is_moving())
 }
 
 fn Model.tick(edit self) {
@@ -111,11 +137,15 @@ fn Model.tick(edit self) {
   for i, load in loads {
     if @momenta[i] == 0 and load.abs() <= @exhibit.blocks[i].grip { continue }
     is_moving = true
-    if @onset is none { @onset = Onset { tick: @now, crank: @crank, block: i } }
+    if @onset is none {
+      @onset = Onset { tick: @now, crank: @crank, block: i }
+      @paper.slip_dots.push(@dot())
+    }
+
     @slide(i, load)
   }
 
-  @shake_towers()
+  @shake(is_moving)
   if not is_moving and @onset is some(onset) {
     all = List.filled_by(loads.size, i => Movement { block: i, distance: @moved[i] })
     movements = all.filter(movement => movement.distance != 0)
@@ -133,6 +163,8 @@ pub fn run(exhibit: Exhibit) -> Outcome {
     momenta: zeros,
     slid: zeros,
     moved: zeros,
+    seismographs: exhibit.pens.map(_ => Weight { period: 200, damping: 7 }),
+    paper: Paper { traces: List.filled(exhibit.pens.size + exhibit.towers.size, List<Ink>()) },
     weights: exhibit.towers.map(tower => Weight { period: tower.period, damping: tower.damping }),
     towers: exhibit.towers.map(_ => TowerReport { widest_sway: 0, is_standing: true }),
   }
@@ -156,6 +188,7 @@ pub fn run(exhibit: Exhibit) -> Outcome {
     offsets: model.offsets,
     falls: model.falls,
     towers: model.towers,
+    paper: model.paper,
     crank: model.crank,
     ticks: model.now,
   }

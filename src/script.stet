@@ -1,5 +1,6 @@
 // Reads a script, which sets up an exhibit and then works its crank. README.md gives the language.
 import ./block { Settings }
+import ./drum { max_turn, min_turn }
 import ./exhibit { Exhibit }
 import ./pendulum { max_period, min_period }
 import ./quantity { Measure }
@@ -19,6 +20,7 @@ pub fn parse(text: Str) -> Exhibit fails Mistake {
   }
 
   if draft.exhibit.blocks.is_empty() { fail Mistake { line: 1, message: needs_blocks } }
+  if draft.exhibit.pens.is_empty() { draft.exhibit.pens = [(draft.exhibit.blocks.size - 1) / 2] }
   draft.exhibit
 }
 
@@ -28,6 +30,8 @@ table Command | is_setup: Bool {
   blocks      | true
   block       | true
   tower       | true
+  pen         | true
+  drum        | true
   crank       | false
   wait        | false
   rebuild     | false
@@ -53,6 +57,11 @@ fn Draft.read(edit self, word: Str, edit line: Line) {
     :blocks => @read_row(edit line)
     :block => @read_block_changes(edit line)
     :tower => @read_tower(edit line)
+    :pen => {
+      place = @read_place(edit line)
+      @exhibit.pens.push(place)
+    }
+    :drum => @exhibit.drum_turn = line.amount("a turn of the drum", :time, min_turn, max_turn)
     :rebuild => @exhibit.actions.push(:rebuild)
     :crank => @read_crank(edit line)
     :wait => {

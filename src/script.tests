@@ -9,6 +9,9 @@ test "a script with every command" {
     block 3 link 0N/m
     tower Hāwea on 4 period 1.2s damping 5% limit 2cm
     tower Shed on 1
+    pen on 4
+    pen on 1
+    drum 10s
     crank 20cm over 2min
     wait 5s
     rebuild
@@ -21,8 +24,13 @@ test "a script with every command" {
     Design { name: "Hāwea", block: 3, period: 1200, damping: 5, limit: 20_000 },
     Design { name: "Shed", block: 0, period: 400, damping: 10, limit: 30_000 },
   ]
+  expect exhibit.pens == [3, 0] and exhibit.drum_turn == 10 * second
   expect exhibit.actions
     == [:turn(200_000, 2 * minute), :turn(200_000, 5 * second), :rebuild, :turn(146_000, 2 * year)]
+}
+
+test "with no pens, the middle block gets one" {
+  expect parse("blocks 1").pens == [0] and parse("blocks 5").pens == [2]
 }
 
 test "a speed that doesn't divide the distance rounds the time up" {
@@ -41,7 +49,7 @@ test complaint {
   "blocks 0"                             => "1: the number of blocks has to be from 1 to 1000000"
   "blocks"                               => "1: expected a whole number, but the line ended"
   "blocks 2\nblocks 2"                   => "2: there's already a row of blocks"
-  "blocks 2\nspin"                       => "2: expected blocks, block, tower, crank, wait or rebuild, but found 'spin'"
+  "blocks 2\nspin"                       => "2: expected blocks, block, tower, pen, drum, crank, wait or rebuild, but found 'spin'"
   "blocks 2 weight 1kg"                  => "1: expected mass, spring, link, grip or sliding, but found 'weight'"
   "blocks 2 mass 99g"                    => "1: mass has to be from 100g to 10kg"
   "blocks 2 grip 4"                      => "1: expected a force, such as 4N, but found '4'"
@@ -56,6 +64,7 @@ test complaint {
   "blocks 2\ntower A on 1 period 6s"     => "2: period has to be from 50ms to 5s"
   "blocks 2\ntower A on 1\ntower A on 2" => "3: there's already a tower called A"
   "blocks 2\ntower \u{1b}[2J on 1"       => "2: that name can't be printed"
+  "blocks 2\ndrum 10ms"                  => "2: a turn of the drum has to be from 1s to 1h"
   "blocks 2\nwait 0s"                    => "2: the wait has to be from 1ms to 100000000y"
   "blocks 2\nwait 1s 2s"                 => "2: expected the end of the line, but found '2s'"
   "blocks 2\ncrank 0mm over 1s"          => "2: to hold the crank still, use wait"

@@ -27,6 +27,8 @@ pub fn Tower.new(design: Design) -> Tower {
 
 pub fn Tower.is_still(self) -> Bool { not @is_standing or @pendulum.is_still() }
 
+pub fn Tower.sway(self) -> Int { @pendulum.sway() }
+
 // Returns whether it fell in this tick.
 pub inline fn Tower.tick(edit self, ground: Block) -> Bool {
   // No tower sways or falls unless its block slips.
@@ -34,7 +36,7 @@ pub inline fn Tower.tick(edit self, ground: Block) -> Bool {
 
   if not @is_standing { return false }
   @pendulum.tick(ground)
-  sway = @pendulum.sway().abs()
+  sway = @sway().abs()
   @widest_sway = max(@widest_sway, sway)
   @is_standing = sway <= @design.limit
   not @is_standing
