@@ -1,4 +1,4 @@
-// quake [SCRIPT]
+// quake [SCRIPT] [--only PART]
 //
 // Runs the script in the named file, or on standard input if there's none, and prints what
 // happened.
@@ -9,14 +9,31 @@ import ./exhibit { Exhibit }
 import ./listing
 import ./machine { Outcome }
 import ./script
+import ./traces
+
+type Part = traces | catalog
 
 // Cranks a row of spring-linked blocks until they slip, and prints the record.
-data Options { script: cli.File? }
+data Options {
+  script: cli.File?,
+  only: Part?,  // print just this part of the record
+}
 
-Options is cli.Cli { script as "SCRIPT" }
+Options is cli.Cli { script as "SCRIPT", only as "--only" }
 
-fn print_report(exhibit: Exhibit, outcome: Outcome, print_line: fn(Str) fails io.Error) {
-  listing.print(exhibit, outcome, print_line)
+fn print_report(
+  parts: [Part],
+  exhibit: Exhibit,
+  outcome: Outcome,
+  print_line: fn(Str) fails io.Error,
+) {
+  for i, part in parts {
+    if i > 0 { print_line("") }
+    match part {
+      :traces => traces.print(exhibit, outcome.paper, print_line)
+      :catalog => listing.print(exhibit, outcome, print_line)
+    }
+  }
 }
 
 // Prints the message on standard error, with any control characters escaped, and returns the code.
@@ -36,7 +53,8 @@ fn main() -> u8 {
     return complain(1, "a block was flung off the track, so try a gentler stroke of the crank")
   }
 
-  io.with_stdout(add => print_report(exhibit, outcome, line => add("{line}\n"))) catch e {
+  parts = Part.all.filter(part => options.only is none or options.only == part)
+  io.with_stdout(add => print_report(parts, exhibit, outcome, line => add("{line}\n"))) catch e {
     return complain(3, "the output is incomplete: {e.text()}")
   }
 

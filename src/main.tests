@@ -24,8 +24,8 @@ test "a catalog worked by hand" with scenarios {
          [1]   40.004
 
       """
-    expect run_command("lone") == CommandResult { stdout: expected }
-    expect run_command("", input: lone_block) == CommandResult { stdout: expected }
+    expect run_command("lone --only catalog") == CommandResult { stdout: expected }
+    expect run_command("--only catalog", input: lone_block) == CommandResult { stdout: expected }
   })
 }
 
@@ -39,7 +39,9 @@ test "a tower's fall is listed under the slip that caused it" with scenarios {
     rebuild
     """
   with_tool(() => {
-    lines = run_command("", input: input).stdout.lines().map(line => line.trim().first_bytes(12))
+    lines = run_command("--only catalog", input: input).stdout
+      .lines()
+      .map(line => line.trim().first_bytes(12))
     events = lines.filter(line => line.starts_with("Slip") or line.starts_with("Chimney"))
     expect events.join("|")
       == "Slip 1 at 40|Chimney fell|Slip 2 at 60|Slip 3 at 80|Chimney fell|Chimney, on "
@@ -70,7 +72,7 @@ test "the printed movements add up to the printed offsets" (count: Few, back: Fe
     crank -{3 * back}mm over 1min
     """
   with_tool(() => {
-    (slips, offsets) = run_command("", input: input).stdout.cut_text("Final offsets")
+    (slips, offsets) = run_command("--only catalog", input: input).stdout.cut_text("Final offsets")
     expect slips.contains("Slip 2 ")
     expect printed_totals(slips) == printed_totals(offsets else "")
   })
