@@ -6,12 +6,13 @@ import cli
 import io
 import system
 import ./exhibit { Exhibit }
+import ./layers
 import ./listing
 import ./machine { Outcome }
 import ./script
 import ./traces
 
-type Part = traces | catalog
+type Part = traces | catalog | layers
 
 // Cranks a row of spring-linked blocks until they slip, and prints the record.
 data Options {
@@ -31,6 +32,7 @@ fn print_report(
     if i > 0 { print_line("") }
     match part {
       :traces => traces.print(exhibit, outcome.paper, print_line)
+      :layers => layers.print(outcome.slips, outcome.offsets, print_line)
       :catalog => listing.print(exhibit, outcome, print_line)
     }
   }

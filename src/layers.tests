@@ -1,0 +1,67 @@
+import ./catalog { Movement, Onset }
+
+// Makes a slip from each list of distances, which has one for every block.
+fn slips_of(table: [List<Int>]) -> List<Slip> {
+  table.map(distances => Slip {
+    onset: Onset { tick: 1, crank: 0, block: 0 },
+    duration: 1,
+    movements: List
+      .filled_by(distances.size, block => Movement { block, distance: distances[block] })
+      .filter(movement => movement.distance != 0),
+  })
+}
+
+// Each column's slip numbers, from the bottom up.
+fn numbers(columns: [Column]) -> List<Text> {
+  columns.map(
+    column => column
+      .map(cell => if cell is some(layer) { "{layer.first_slip}" } else { "." })
+      .join("")
+  )
+}
+
+test "a layer is as thick as its movement" {
+  columns = paint(slips_of([[8, 0], [4, 6], [12, 0]]), 1, [24, 6], Scale { bottom: 0, top: 24 })
+  expect numbers(columns) == ["111111112222333333333333", "222222.................."]
+}
+
+test "a backward slip wears layers away, or hangs below the start" {
+  slips = slips_of([[30, 5], [-25, -13], [11, 0]])
+  columns = paint(slips, 1, [16, -8], Scale { bottom: -8, top: 16 })
+  expect numbers(columns) == ["........1111133333333333", "22222222................"]
+}
+
+test "a layer doesn't have the texture of the one under it" {
+  var table: List<List<Int>> = [[12, 0]]
+  table.grow_by(textures.size - 1, [0, 1])
+  table.push([12, 0])
+  column = paint(slips_of(table), 1, [24, 7], Scale { bottom: 0, top: 24 })[0]
+  expect column[11]?.texture != column[12]?.texture
+}
+
+test "many slips share a few layers" {
+  slips = slips_of(List.filled(24, [1]))
+  expect slips_per_layer(slips[..12], 1) == 1 and slips_per_layer(slips, 1) == 3
+  expect numbers(paint(slips[..9], 3, [9], Scale { bottom: 0, top: 24 }))
+    == ["111444777..............."]
+}
+
+test "a column is solid from the start to its offset, whatever the slips were" (
+  distances: List<i8>,
+) {
+  offset = distances.sum(distance => Int(distance))
+  scale = Scale { bottom: min(offset, -5), top: max(offset, 5) }
+  column = paint(slips_of(distances.map(distance => [Int(distance)])), 1, [offset], scale)[0]
+  expect column.count(cell => cell is not none) == (scale.level(offset) - scale.level(0)).abs()
+}
+
+test block_numbers {
+  0, 3, 8  => "   1       2       3"
+  64, 8, 1 => "65 68 71"
+}
+
+test "a scale covers the offsets, and labels the start" (a: Position, b: Position) {
+  scale = Scale.covering(-a.abs(), b.abs())
+  expect scale.bottom <= -a.abs() and b.abs() <= scale.top
+  expect scale.level(0) % rows_per_label == 0 and scale.offset_at(scale.level(0)) == 0
+}
