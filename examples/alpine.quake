@@ -7,6 +7,7 @@ block 27 grip 5N
 
 pen on 16
 tower Chimney on 16 period 0.5s limit 40mm
-drum 12s
+drum 8s
+trench on 16
 
 crank 405mm at 27mm/y

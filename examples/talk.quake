@@ -9,6 +9,7 @@ pen on 4
 tower Chimney on 3 period 0.4s damping 12% limit 12mm
 tower Cottage on 7 period 0.15s damping 8% limit 30mm
 drum 4s
+trench on 5
 
 crank 90mm over 2min
 rebuild

@@ -13,7 +13,8 @@ pub type Action = turn(to: Position, duration: StrokeTicks) | rebuild
 pub data Exhibit {
   blocks: List<Settings>,
   towers: List<Design> = [],
-  pens: List<Size> = [],  // the blocks that have a seismograph
+  pens: List<Size> = [],      // the blocks that have a seismograph
+  trenches: List<Size> = [],  // the blocks where one is dug at the end
   drum_turn: TurnTicks = 6 * second,
   actions: List<Action> = [],
 }

@@ -11,6 +11,7 @@ import ./listing
 import ./machine { Outcome }
 import ./script
 import ./traces
+import ./trench
 
 type Part = traces | catalog | layers
 
@@ -32,7 +33,13 @@ fn print_report(
     if i > 0 { print_line("") }
     match part {
       :traces => traces.print(exhibit, outcome.paper, print_line)
-      :layers => layers.print(outcome.slips, outcome.offsets, print_line)
+      :layers => {
+        layers.print(outcome.slips, outcome.offsets, print_line)
+        for block in exhibit.trenches {
+          print_line("")
+          trench.print(outcome.slips, block, print_line)
+        }
+      }
       :catalog => listing.print(exhibit, outcome, print_line)
     }
   }

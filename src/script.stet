@@ -32,6 +32,7 @@ table Command | is_setup: Bool {
   tower       | true
   pen         | true
   drum        | true
+  trench      | true
   crank       | false
   wait        | false
   rebuild     | false
@@ -60,6 +61,10 @@ fn Draft.read(edit self, word: Str, edit line: Line) {
     :pen => {
       place = @read_place(edit line)
       @exhibit.pens.push(place)
+    }
+    :trench => {
+      place = @read_place(edit line)
+      @exhibit.trenches.push(place)
     }
     :drum => @exhibit.drum_turn = line.amount("a turn of the drum", :time, min_turn, max_turn)
     :rebuild => @exhibit.actions.push(:rebuild)

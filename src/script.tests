@@ -12,6 +12,7 @@ test "a script with every command" {
     pen on 4
     pen on 1
     drum 10s
+    trench on 2
     crank 20cm over 2min
     wait 5s
     rebuild
@@ -24,7 +25,7 @@ test "a script with every command" {
     Design { name: "Hāwea", block: 3, period: 1200, damping: 5, limit: 20_000 },
     Design { name: "Shed", block: 0, period: 400, damping: 10, limit: 30_000 },
   ]
-  expect exhibit.pens == [3, 0] and exhibit.drum_turn == 10 * second
+  expect exhibit.pens == [3, 0] and exhibit.drum_turn == 10 * second and exhibit.trenches == [1]
   expect exhibit.actions
     == [:turn(200_000, 2 * minute), :turn(200_000, 5 * second), :rebuild, :turn(146_000, 2 * year)]
 }
@@ -49,7 +50,7 @@ test complaint {
   "blocks 0"                             => "1: the number of blocks has to be from 1 to 1000000"
   "blocks"                               => "1: expected a whole number, but the line ended"
   "blocks 2\nblocks 2"                   => "2: there's already a row of blocks"
-  "blocks 2\nspin"                       => "2: expected blocks, block, tower, pen, drum, crank, wait or rebuild, but found 'spin'"
+  "blocks 2\nspin"                       => "2: expected blocks, block, tower, pen, drum, trench, crank, wait or rebuild, but found 'spin'"
   "blocks 2 weight 1kg"                  => "1: expected mass, spring, link, grip or sliding, but found 'weight'"
   "blocks 2 mass 99g"                    => "1: mass has to be from 100g to 10kg"
   "blocks 2 grip 4"                      => "1: expected a force, such as 4N, but found '4'"

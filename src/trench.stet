@@ -1,0 +1,89 @@
+// Prints the wall of a trench that's dug across the fault at one block. Each slip of that block
+// drops the ground on the right, and a bed of sediment then buries the step. So the deeper a bed
+// lies, the further it's offset.
+import ./catalog { Slip }
+import ./layers { slip_range, textures }
+import ./quantity { thousandths }
+
+const wall_width = 44
+const fault_at_surface = 12
+
+// All of the movement, in either direction, is drawn in this many rows.
+const offset_rows = 14
+
+const bedrock = "#"
+const bedrock_rows = 2
+
+// The sediment that buried some of the block's slips, and how far they moved it in all.
+data Bed { first_slip: Int, last_slip: Int, distance: Int }
+
+pub fn print<E>(slips: [Slip], block: Size, print_line: fn(Str) fails E) {
+  print_line("TRENCH WALL AT BLOCK {block + 1}")
+  beds = beds_at(slips, block)
+  if beds.is_empty() {
+    print_line("This block never moved, so the ground is unbroken.")
+    return
+  }
+
+  print_line("A forward slip drops the right side, and a new bed then buries the step.")
+  print_line("")
+  print_line("\"".repeat(wall_width))
+  (left, right) = sides(beds)
+  for depth in 0..max(left.size, right.size) + bedrock_rows {
+    fault = fault_at_surface + depth
+    var line = texture(left.get(depth)).repeat(fault)
+
+    // The fault doesn't cut the sediment that was laid after the last slip.
+    line.add(if depth == 0 { texture(left.get(depth)) } else { "\u{2572}" })
+    line.add(texture(right.get(depth)).repeat(wall_width - fault - 1))
+
+    // A bed is described beside its lowest row, where the step that it buried is.
+    if right.get(depth) is some(bed) and right.get(depth + 1) != bed {
+      line.add(" {thousandths(beds[bed].distance)} mm in ")
+      line.add(slip_range(beds[bed].first_slip, beds[bed].last_slip))
+    }
+
+    print_line(line)
+  }
+}
+
+fn texture(bed: Size?) -> Text {
+  if bed is some(index) { textures[index] } else { bedrock }
+}
+
+// Returns the beds from the oldest. If there are more slips than textures, each bed buries several.
+fn beds_at(slips: [Slip], block: Size) -> List<Bed> {
+  var singles = List<Bed>()
+  for index, slip in slips {
+    movement = slip.movements.first_where(movement => movement.block == block) else continue
+    singles.push(Bed { first_slip: index + 1, last_slip: index + 1, distance: movement.distance })
+  }
+
+  count = min(singles.size, textures.size)
+  List.filled_by(count, i => {
+    group = singles[i * singles.size / count..(i + 1) * singles.size / count]
+    Bed {
+      first_slip: group[0].first_slip,
+      last_slip: group[group.size - 1].last_slip,
+      distance: group.sum(single => single.distance),
+    }
+  })
+}
+
+// Returns which bed each row has on the left of the fault and on the right, from the surface down.
+// A bed covers both sides with one row, and also fills the side that dropped: the left, if the
+// block went backward.
+fn sides(beds: [Bed]) -> (List<Size>, List<Size>) {
+  total = beds.sum(bed => bed.distance.abs())
+  var left = List<Size>(), right = List<Size>(), moved = 0, drawn = 0
+  for index, bed in reverse beds {
+    // Rounding the running total keeps the errors from adding up.
+    moved += bed.distance.abs()
+    fill = if total == 0 { 0 } else { (2 * offset_rows * moved + total) / (2 * total) - drawn }
+    drawn += fill
+    left.grow_by(if bed.distance < 0 { 1 + fill } else { 1 }, index)
+    right.grow_by(if bed.distance > 0 { 1 + fill } else { 1 }, index)
+  }
+
+  (left, right)
+}
