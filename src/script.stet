@@ -14,7 +14,7 @@ pub data Mistake { line: Int, message: Text }
 
 pub fn parse(text: Str) -> Exhibit fails Mistake {
   var draft = Draft {}
-  for index, source in text.lines() {
+  for index, source in text.trim_prefix(byte_order_mark).lines() {
     var line = Line { number: index + 1, words: source.cut('#').0.words().list() }
     if line.next() is some(command) { draft.read(command, edit line) }
   }
@@ -23,6 +23,9 @@ pub fn parse(text: Str) -> Exhibit fails Mistake {
   if draft.exhibit.pens.is_empty() { draft.exhibit.pens = [(draft.exhibit.blocks.size - 1) / 2] }
   draft.exhibit
 }
+
+// Some editors on Windows begin a file with this.
+const byte_order_mark = "\u{feff}"
 
 const needs_blocks = "a script has to begin with its row of blocks, as in: blocks 8"
 

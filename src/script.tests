@@ -30,6 +30,10 @@ test "a script with every command" {
     == [:turn(200_000, 2 * minute), :turn(200_000, 5 * second), :rebuild, :turn(146_000, 2 * year)]
 }
 
+test "a script saved on Windows reads the same" {
+  expect parse("\u{feff}blocks 2\r\nwait 1s\r\n") == parse("blocks 2\nwait 1s")
+}
+
 test "with no pens, the middle block gets one" {
   expect parse("blocks 1").pens == [0] and parse("blocks 5").pens == [2]
 }
