@@ -2,6 +2,7 @@ import random
 import ./block { Mass, Settings, newton }
 import ./exhibit { Action }
 import ./model
+import ./script
 import ./tower { Design }
 import ./units { metre, millimetre, second, year }
 
@@ -132,4 +133,11 @@ test "the drum stands still through the quiet, however long that is" {
 
   expect papers[0] == papers[1] and papers[0].slip_dots == [0]
   expect 10 < papers[0].traces[0].size < 128 and papers[0].traces[0][0].low < 0
+}
+
+const talk: Str = embed "../examples/talk.quake"
+
+test "the talk's three minutes are the same when every tick is stepped" {
+  exhibit = script.parse(talk)
+  expect run(exhibit) == model.run(exhibit)
 }

@@ -78,6 +78,45 @@ test "the printed movements add up to the printed offsets" (count: Few, back: Fe
   })
 }
 
+const talk: Str = embed "../examples/talk.quake"
+const talk_record: Str = embed "../test/expected/talk.txt"
+
+test "the talk's whole record" with scenarios {
+  with_tool(() => {
+    expect run_command("", input: talk) == CommandResult { stdout: talk_record }
+    parts = Part.all.map(part => run_command("--only {part.name}", input: talk).stdout)
+    expect parts.join("\n") == talk_record
+  })
+}
+
+test "a record in which nothing happens" with scenarios {
+  expected = """
+    PEN TRACES
+    Nothing slipped, so the drum never turned.
+
+    CATALOG OF SLIPS
+    Movements are in mm, and [3] is block 3.
+
+    Nothing slipped.
+
+    Final offsets at 1000y 0d 00:00:00.000, crank 1.000 mm
+       [1]    0.000   [2]    0.000
+
+    Hut, on block 1, is standing. Its widest sway was 0.000 mm, and its limit is 30.000 mm.
+
+    LAYERS OF OFFSET
+    Every block is where it began.
+
+    TRENCH WALL AT BLOCK 2
+    This block never moved, so the ground is unbroken.
+
+    """
+  input = "blocks 2\ntower Hut on 1\ntrench on 2\ncrank 1mm over 1000y"
+  with_tool(() => {
+    expect run_command("", input: input) == CommandResult { stdout: expected }
+  })
+}
+
 fn refusal(exit_code: u8, message: Str) -> CommandResult {
   CommandResult { exit_code, stderr: "quake: {message}\n" }
 }

@@ -36,7 +36,13 @@ const whole_track = Span { low: -track_length, high: track_length }
 
 pub fn Row.new(settings: [Settings]) -> Row {
   claim result.blocks.size == settings.size
-  claim every block in result.blocks { block.offset == 0 }
+  claim every i, block in result.blocks {
+    block.offset == 0
+      and block.is_stuck()
+      and block.grip == settings[i].grip
+      and block.spring == settings[i].spring
+      and block.link == settings[i].link
+  }
 
   Row {
     blocks: settings.map(one => Block.new(one)),

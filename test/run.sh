@@ -31,3 +31,10 @@ expect_text err 'no such file or folder'
 
 expect_exit 0 "$PROGRAM" --help
 expect_text out usage
+
+if [ -w /dev/full ]; then
+  code=0
+  "$PROGRAM" lone > /dev/full 2> err || code=$?
+  [ "$code" = 3 ] || { echo "lost output gave exit code $code"; exit 1; }
+  expect_text err 'the output is incomplete'
+fi
