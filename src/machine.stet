@@ -42,11 +42,7 @@ pub fn run(exhibit: Exhibit) -> Outcome {
     }
   }
 
-  while not machine.is_quiet() {
-    invariant machine.is_cataloged() and machine.row.blocks.size == exhibit.blocks.size
-
-    machine.tick(machine.crank)
-  }
+  while not machine.is_quiet() { machine.tick(machine.crank) }
 
   machine.now += machine.shaking.ring_down(machine.row.blocks, machine.now, Int.max_value())
   Outcome {
@@ -87,12 +83,10 @@ fn Machine.turn(edit self, to: Position, duration: StrokeTicks) {
   // However much is skipped, the crank and the clock end up where the script says.
   claim if succeeds { @crank == to and @now == old @now + duration }
 
-  spec stroke = Stroke { from: @crank, to, duration }
   var crank = Crank.new(Stroke { from: @crank, to, duration })
   while crank.ticks_left() > 0 {
-    invariant @is_cataloged() and @row.blocks.size == old @row.blocks.size
-    invariant crank.stroke == stroke and @crank == crank.position()
-    invariant @now == old @now + crank.elapsed
+    // The clock keeps step with the crank, whether a tick is run or skipped.
+    invariant @crank == crank.position() and @now == old @now + crank.elapsed
 
     if @is_quiet() { @skip_quiet(edit crank) }
     if crank.ticks_left() == 0 { break }

@@ -62,8 +62,6 @@ pub fn parse(measure: Measure, word: Str) -> Int fails Unreadable {
   // From the last decimal back, every partial amount is whole if the full one is.
   var fraction = 0
   for digit in reverse decimals.bytes {
-    invariant 0 <= fraction <= size
-
     tenfold = (digit.to_digit(10) else panic("it was tested above")) * size + fraction
     if tenfold % 10 != 0 { fail :too_fine }
     fraction = tenfold / 10

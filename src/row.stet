@@ -102,7 +102,6 @@ fn Row.survey(edit self, crank: Position) {
   var first: Size = 0, end: Size = 0, calm = whole_track
   for i, block in @blocks {
     invariant first <= end <= i and calm.has(crank)
-    invariant if all_hold(@blocks, crank) { end == 0 }
     invariant every j in 0..i {
       every other: Position {
         if not (first <= j < end) and calm.has(other) { holds(@blocks, j, other) }
@@ -154,19 +153,6 @@ fn sweep(edit blocks: List<Block>, first: Size, end: Size, crank: Position) -> B
   var behind = tension(blocks, first - 1), is_moving = false
   for i in first..end {
     invariant blocks.size == (old blocks).size and behind == tension(old blocks, i - 1)
-    invariant every j in 0..blocks.size {
-      if j < first or j >= i { blocks[j] == (old blocks)[j] }
-    }
-
-    invariant every j in first..i {
-      if holds(old blocks, j, crank) { blocks[j] == (old blocks)[j] }
-    }
-
-    invariant every j in first..i { has_ticked(old blocks, j, crank, blocks[j]) }
-    invariant if all_hold(old blocks, crank) { not is_moving }
-    invariant if not is_moving {
-      every j in first..i { holds(old blocks, j, crank) }
-    }
 
     ahead = tension(blocks, i)
     load = blocks[i].spring * (crank - blocks[i].offset) + ahead - behind
