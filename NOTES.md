@@ -16,3 +16,20 @@ SPEC.md is a brief, so these were decided here. The owner may want them otherwis
 4. The crank goes exactly as far as the script says, however slowly it turns.
 5. Nothing shakes unless a block has slipped, and everything comes to rest after the crank stops.
 6. A script is run as written, or refused with the line at fault. No number is silently changed.
+
+## Other rules
+- After the script ends, the crank stays put until everything is at rest, so the last slip is whole.
+- A year is 365 days. A stroke that's given by its speed has its time rounded up to a millisecond.
+- An amount that's finer than 1 µm, 1 ms, 1 g, 1 µN, 1 N/m or 1% is refused, and not rounded.
+- If several blocks break loose in the same millisecond, the slip is "from" the lowest numbered.
+- A slip doesn't list a block that ended where it began.
+- A later setting replaces an earlier one. The last block's `link` has nothing to pull.
+- A tower's name is one word, and no two towers share one.
+- A sway of under 0.1 mm stops dead once its block is stuck. A seismograph has a period of 0.2 s and
+  7% damping.
+- A fallen tower's pen is lifted until it's rebuilt. Its fall is listed under the latest slip to have
+  begun, and its widest sway is counted only up to the fall.
+- The run stops, and prints no record, if a block leaves the track or its momentum passes 10,000 N s.
+- In the layers, a backward slip wears away what earlier ones laid, and a movement of less than a row
+  may not show. If some block has more than 12 slips, they're all grouped into at most 8 layers. A
+  trench has at most 8 beds, and a backward slip drops its left side.
