@@ -42,7 +42,7 @@ pub fn run(exhibit: Exhibit) -> Outcome {
     }
   }
 
-  while not machine.is_quiet() { machine.tick(machine.crank) }
+  while machine.slip is not none { machine.tick(machine.crank) }
 
   machine.now += machine.shaking.ring_down(machine.row.blocks, machine.now, Int.max_value())
   Outcome {

@@ -72,6 +72,12 @@ test "a crank that stops at the very limit of a grip leaves the block stuck" {
   expect held == Outcome { slips: [], offsets: [0], crank: 40_000, ticks: 2 * year }
 }
 
+test "a script with no stroke takes no time" {
+  actions = each(List<Action>(), [:rebuild])
+  expect run(Exhibit { blocks: [lone], actions })
+    == Outcome { slips: [], offsets: [0], crank: 0, ticks: 0 }
+}
+
 test "a slip that begins in the script's last tick is finished and cataloged" {
   outcome = run(Exhibit { blocks: [lone], actions: [:turn(40_001, year)] })
   expect outcome.slips.map(slip => slip.onset) == [Onset { tick: year, crank: 40_001, block: 0 }]
