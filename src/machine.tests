@@ -1,5 +1,6 @@
 import random
-import ./block { Mass, Settings, newton }
+import ./block { Mass, Settings, Wrecked, newton }
+import ./drawn
 import ./exhibit { Action }
 import ./model
 import ./script
@@ -60,6 +61,69 @@ test "the random exhibits have slips and falls of every kind to compare" {
   expect slips.size > 100
   expect slips.any(slip => slip.movements.size == 1) and slips.any(slip => slip.movements.size > 4)
   expect slips.any(slip => slip.movements.any(movement => movement.distance < 0))
+}
+
+test "it also does with any settings that a script may give" (seed: u32) {
+  exhibit = drawn.exhibit(seed)
+
+  // Each is none if a block is wrecked.
+  skipped: Outcome? = run(exhibit) catch _ { none }
+  stepped: Outcome? = model.run(exhibit) catch _ { none }
+  expect skipped == stepped
+}
+
+// Found by the test above. The row is loosely sprung and is jerked by kilometres, so its heavy
+// block passes 10,000 N s.
+test "a run is wrecked where stepping through every tick would be" {
+  light = Settings { mass: 100, spring: 1, link: 0, grip: 1000 * newton }
+  exhibit = Exhibit {
+    blocks: [
+      Settings { ..light, mass: 6602, link: 8596 },
+      light,
+      Settings { ..light, sliding: 88 },
+    ],
+    actions: [
+      :turn(2_596_677_054, 8),
+      :turn(5_567_228_568, 70),
+      :turn(5_457_550_818, 49),
+      :turn(4_936_640_996, 1),
+    ],
+  }
+
+  expect model.run(exhibit) fails Wrecked {}
+  expect run(exhibit) fails Wrecked {}
+}
+
+test "those exhibits reach the ends of the ranges, with slips to compare" {
+  exhibits = List.filled_by(100, seed => drawn.exhibit(u32(seed)))
+  expect exhibits.any(exhibit => exhibit.actions.is_empty())
+
+  slipping = exhibits.filter(exhibit => run(exhibit).slips.size > 1)
+  expect slipping.size > 25
+  blocks = slipping.flat_map(exhibit => exhibit.blocks)
+  expect blocks.has(Settings {}) and blocks.any(block => block.mass == 10_000)
+  expect blocks.any(block => 0 < block.spring < 10) and blocks.any(block => block.spring == 10_000)
+  expect slipping.any(
+    exhibit => exhibit.towers.any(tower => tower.period > 2000 and tower.damping < 5)
+  )
+}
+
+// The slips are 10 s apart, and the mast sways for minutes after each. So the drum never stops,
+// and each skip ends in the middle of a swing. With the lower limit, the swings build up until the
+// mast falls in the quiet between two slips.
+test "a tall, lightly damped tower is still swaying when the next slip begins" {
+  limit = each(metre, 100 * millimetre)
+  mast = Design { name: "Mast", block: 0, period: 5 * second, damping: 1, limit }
+  actions: List<Action> = [:turn(240 * millimetre, 60 * second), :rebuild, :turn(0, 60 * second)]
+  exhibit = Exhibit { blocks: [Settings {}], towers: [mast], pens: [0], actions }
+  outcome = run(exhibit)
+  expect outcome == model.run(exhibit)
+  expect outcome.slips.size == 9  // They are 41 mm apart: five from 67 mm, and four from 139 mm.
+  if limit == metre {
+    expect outcome.towers[0].widest_sway > 2 * outcome.slips[0].movements[0].distance
+  } else {
+    expect outcome.slips.all(slip => not (0 <= outcome.falls[0].tick - slip.onset.tick < second))
+  }
 }
 
 type FewBlocks = List<Settings> where it.size <= 6

@@ -1,6 +1,6 @@
 // A plain version of the machine. It visits every block in every tick, skips nothing, adds up each
 // slip's movements as they happen, and calls none of the real code.
-import ./block { Settings }
+import ./block { Settings, Wrecked }
 import ./catalog { Movement, Onset, Slip }
 import ./drum { Ink, Paper }
 import ./exhibit { Exhibit }
@@ -34,7 +34,7 @@ type Model {
   exhibit: Exhibit,
   offsets: List<Position>,
   momenta: List<Int>,
-  slid: List<Int>,   // since the block broke loose, in 2^-36 µm
+  slid: List<i128>,  // since the block broke loose, in 2^-36 µm
   moved: List<Int>,  // in the current slip
   weights: List<Weight>,
   towers: List<TowerReport>,
@@ -58,7 +58,7 @@ fn Model.load(self, i: Int) -> Int {
 
 fn speed(block: Settings, momentum: Int) -> Int { momentum * (unit / (1000 * block.mass)) }
 
-fn nearest_micrometre(slid: Int) -> Int { (slid + unit / 2).floor_div(unit) }
+fn nearest_micrometre(slid: i128) -> Int { Int((slid + unit / 2) >> 36) }
 
 fn Model.slide(edit self, i: Int, load: Int) {
   block = @exhibit.blocks[i]
@@ -71,10 +71,13 @@ fn Model.slide(edit self, i: Int, load: Int) {
     return
   }
 
+  if @momenta[i].abs() > 10_000 * 1_000_000_000 { fail Wrecked {} }
   before = nearest_micrometre(@slid[i])
   @slid[i] += speed(block, @momenta[i])
-  @offsets[i] += nearest_micrometre(@slid[i]) - before
-  @moved[i] += nearest_micrometre(@slid[i]) - before
+  step = nearest_micrometre(@slid[i]) - before
+  if (@offsets[i] + step).abs() > 1000 * 1_000_000_000 { fail Wrecked {} }
+  @offsets[i] += step
+  @moved[i] += step
 }
 
 fn Model.ground(self, i: Int) -> Int { speed(@exhibit.blocks[i], @momenta[i]).floor_div(1 << 16) }
@@ -161,7 +164,7 @@ pub fn run(exhibit: Exhibit) -> Outcome {
     exhibit,
     offsets: List.filled(zeros.size, 0),
     momenta: zeros,
-    slid: zeros,
+    slid: List.filled(zeros.size, i128(0)),
     moved: zeros,
     seismographs: exhibit.pens.map(_ => Weight { period: 200, damping: 7 }),
     paper: Paper { traces: List.filled(exhibit.pens.size + exhibit.towers.size, List<Ink>()) },
