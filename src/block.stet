@@ -1,5 +1,5 @@
 // One block: how friction holds it, and how it slides once it has broken loose.
-import ./units { Position, Span, track_length }
+import ./units { Position, Span, metre, second, track_length }
 
 pub const newton = 1_000_000
 
@@ -114,6 +114,12 @@ pub inline fn Block.tick(edit self, load: Load) -> Bool {
   claim if succeeds and not (old self).is_stuck() { result }
   claim if succeeds and @is_stuck() { @offset == old @offset }
 
+  // It's only wrecked if its momentum passes 10,000 N s, or within 100 m of the track's end.
+  claim if fails {
+    (old @momentum + load).abs() > 10_000 * newton * second
+      or (old @offset).abs() >= track_length - 100 * metre
+  }
+
   can_hold = -@grip <= load <= @grip
   if @is_stuck() and can_hold { return false }
   pushed = @momentum + load
@@ -132,4 +138,13 @@ pub inline fn Block.tick(edit self, load: Load) -> Bool {
   @offset = Position.of(@offset + (slid >> speed_bits)) else fail Wrecked {}
   @fraction = slid & (whole_micrometre - 1)
   true
+}
+
+// Returns the block after a tick, or none if that wrecks it. Claims use this, as they can't edit.
+pub fn Block.ticked(self, load: Load) -> Block? {
+  claim if @is_stuck() and load.abs() <= @grip { result == self }
+
+  var next = self
+  _ = next.tick(load) catch _ { return none }
+  next
 }

@@ -22,6 +22,26 @@ pub spec fn all_hold(blocks: [Block], crank: Int) -> Bool {
   every i in 0..blocks.size { holds(blocks, i, crank) }
 }
 
+// Block i after a tick under its spring and its links, or none if that wrecks it.
+pub spec fn stepped_block(blocks: [Block], i: Int, crank: Position) -> Block? {
+  block = try blocks.get(i)
+  block.ticked(block.spring * (crank - block.offset) + link_pull(blocks, i))
+}
+
+pub spec fn wrecks(blocks: [Block], crank: Position) -> Bool {
+  any i in 0..blocks.size { stepped_block(blocks, i, crank) is none }
+}
+
+// The row after a tick that visits every block.
+pub spec fn stepped(blocks: [Block], crank: Position) -> [Block] {
+  claim result.size == blocks.size
+  claim every i in 0..blocks.size {
+    result[i] == (stepped_block(blocks, i, crank) else blocks[i])
+  }
+
+  range_list(0, blocks.size).map(i => stepped_block(blocks, i, crank) else blocks[i])
+}
+
 // A tick only visits the blocks from `first` to `end`, which are awake. The others are asleep, and
 // are known to hold for as long as the crank stays in `calm`.
 pub type Row { pub readonly blocks: List<Block>, first: Size, end: Size, pub readonly calm: Span }
@@ -36,6 +56,7 @@ const whole_track = Span { low: -track_length, high: track_length }
 
 pub fn Row.new(settings: [Settings]) -> Row {
   claim result.blocks.size == settings.size
+  claim every i, block in result.blocks { block == Block.new(settings[i]) }
   claim every i, block in result.blocks {
     block.offset == 0
       and block.is_stuck()
@@ -58,6 +79,10 @@ pub fn Row.is_asleep(self, crank: Position) -> Bool { @first == @end and @calm.h
 // Runs one tick, with the crank at its new position. Returns whether any block was in motion.
 pub fn Row.tick(edit self, crank: Position) -> Bool {
   claim @blocks.size == (old @blocks).size
+
+  // Leaving the sleepers out changes nothing.
+  claim fails == wrecks(old @blocks, crank)
+  claim if succeeds { @blocks == stepped(old @blocks, crank) }
 
   // A stuck block moves only when its load exceeds its grip, and then it always breaks loose.
   claim every i in 0..@blocks.size {
@@ -143,6 +168,11 @@ fn sweep(edit blocks: List<Block>, first: Size, end: Size, crank: Position) -> B
 
   claim every i in first..end {
     if succeeds { has_ticked(old blocks, i, crank, blocks[i]) }
+  }
+
+  claim if fails { wrecks(old blocks, crank) }
+  claim every i in first..end {
+    if succeeds { stepped_block(old blocks, i, crank) == blocks[i] }
   }
 
   claim if all_hold(old blocks, crank) { succeeds and not result }
