@@ -1,6 +1,6 @@
 // Runs an exhibit from start to finish. It steps through each slip a tick at a time, and crosses
 // the quiet between slips in one calculation.
-import ./catalog { Catalog, Onset, Slip, total_moved }
+import ./catalog { Catalog, Onset, Slip, end_of, is_in_order, total_moved }
 import ./crank { Crank, Stroke, position_at }
 import ./drum { Paper }
 import ./exhibit { Exhibit, StrokeTicks }
@@ -26,6 +26,9 @@ pub fn run(exhibit: Exhibit) -> Outcome {
     result.offsets.size == exhibit.blocks.size
       and every block, offset in result.offsets { offset == total_moved(result.slips, block) }
   }
+
+  // The catalog is in order, and no two of its slips overlap.
+  claim if succeeds { is_in_order(result.slips) }
 
   var machine = Machine {
     row: Row.new(exhibit.blocks),
@@ -68,10 +71,15 @@ type Machine {
   slip: Onset? = none,  // the one that's under way
 }
 
-// Between slips, the catalog accounts for every block's offset.
+// The catalog has the slips that have ended. Between slips, it accounts for every block's offset.
 spec fn Machine.is_cataloged(self) -> Bool {
-  @catalog.offsets.size == @row.blocks.size
-    and (@slip is not none or every i, block in @row.blocks { block.offset == @catalog.offsets[i] })
+  if @catalog.offsets.size != @row.blocks.size { return false }
+  if @slip is some(onset) {
+    onset.tick <= @now and every slip in @catalog.slips { end_of(slip) < onset.tick }
+  } else {
+    (every slip in @catalog.slips { end_of(slip) <= @now })
+      and every i, block in @row.blocks { block.offset == @catalog.offsets[i] }
+  }
 }
 
 fn Machine.is_quiet(self) -> Bool { @slip is none and @row.is_asleep(@crank) }
@@ -107,7 +115,7 @@ fn Machine.skip_quiet(edit self, edit crank: Crank) {
 
   claim @row == old @row and @catalog == old @catalog and @slip is none
   claim crank.stroke == old crank.stroke and @crank == crank.position()
-  claim @now - old @now == crank.elapsed - old crank.elapsed
+  claim @now - old @now == crank.elapsed - old crank.elapsed >= 0
 
   ticks = crank.ticks_inside(@row.calm)
   _ = @shaking.ring_down(@row.blocks, @now, ticks)
