@@ -70,3 +70,10 @@ pub inline fn Pendulum.tick(edit self, ground: Block) {
   is_slight = @lean.abs() < least_swing << length_bits and @speed.abs() < @least_speed
   if is_slight and ground.is_stuck() { @steady(ground) }
 }
+
+// Returns it after a tick. Claims use this, as they can't edit, and to them it's none on overflow.
+pub fn Pendulum.ticked(self, ground: Block) -> Pendulum? {
+  var next = self
+  next.tick(ground)
+  next
+}

@@ -22,6 +22,12 @@ pub type Shaking {
 }
 
 pub fn Shaking.new(exhibit: Exhibit) -> Shaking {
+  claim result.towers.size == exhibit.towers.size
+    and every i, tower in result.towers { tower == Tower.new(exhibit.towers[i]) }
+  claim result.seismographs.size == exhibit.pens.size
+    and every i, seismograph in result.seismographs { seismograph.block == exhibit.pens[i] }
+  claim result.is_still() and result.falls.is_empty()
+
   pendulum = Pendulum.new(seismograph_period, seismograph_damping)
   Shaking {
     seismographs: exhibit.pens.map(block => Seismograph { block, pendulum }),
@@ -30,26 +36,80 @@ pub fn Shaking.new(exhibit: Exhibit) -> Shaking {
   }
 }
 
-fn Shaking.is_still(self) -> Bool {
+pub fn Shaking.is_still(self) -> Bool {
   @seismographs.all(seismograph => seismograph.pendulum.is_still())
     and @towers.all(tower => tower.is_still())
 }
 
 pub fn Shaking.mark_slip(edit self) { @drum.mark_slip() }
 
+pub spec fn are_stuck(blocks: [Block]) -> Bool {
+  every block in blocks { block.is_stuck() }
+}
+
+// What tick `now` does: each seismograph and tower is shaken by its own block and no other, and
+// each tower that falls is listed.
+spec fn Shaking.becomes(self, after: Shaking, blocks: [Block], now: Int) -> Bool {
+  after.seismographs.size == @seismographs.size
+    and after.towers.size == @towers.size
+    and (every i, before in @seismographs { before.becomes(after.seismographs[i], blocks) })
+    and (every i, before in @towers { rides(before, after.towers[i], blocks) })
+    and after.falls == @falls + new_falls(@towers, after.towers, @towers.size, now)
+}
+
+spec fn Seismograph.becomes(self, after: Seismograph, blocks: [Block]) -> Bool {
+  ground = blocks.get(@block) else return after == self
+  after.block == @block and @pendulum.ticked(ground) == after.pendulum
+}
+
+spec fn rides(before: Tower, after: Tower, blocks: [Block]) -> Bool {
+  ground = blocks.get(before.design.block) else return after == before
+  before.becomes(after, ground)
+}
+
+// A fall for each of the first `count` towers that was standing, and now isn't.
+spec fn new_falls(before: [Tower], after: [Tower], count: Size, now: Int) -> [Fall] {
+  if count == 0 or count > before.size or count > after.size { return [] }
+  i = count - 1
+  has_fallen = before[i].is_standing and not after[i].is_standing
+  new_falls(before, after, i, now) + if has_fallen { [Fall { tower: i, tick: now }] } else { [] }
+}
+
 // Runs the tick whose number is `now`, after the blocks have run it. The drum only turns while
 // something moves.
 pub fn Shaking.tick(edit self, blocks: [Block], is_slipping: Bool, now: Int) {
+  proved require is_slipping or are_stuck(blocks)
+  claim (old self).becomes(self, blocks, now)
+
   if is_slipping or not @is_still() { @shake(blocks, now) }
 }
 
 fn Shaking.shake(edit self, blocks: [Block], now: Int) {
+  claim (old self).becomes(self, blocks, now)
+
+  // A tower that's at rest stays so while its own block is stuck, whatever the others do.
+  claim every i, tower in old @towers {
+    if tower.is_still() and blocks.get(tower.design.block) is some(ground) and ground.is_stuck() {
+      @towers[i] == tower
+    }
+  }
+
   for i, edit seismograph in @seismographs {
+    invariant every j, before in old @seismographs {
+      if j < i { before.becomes(@seismographs[j], blocks) } else { @seismographs[j] == before }
+    }
+
     seismograph.pendulum.tick(blocks[seismograph.block])
     @drum.draw(i, seismograph.pendulum.sway())
   }
 
   for i, edit tower in @towers {
+    invariant every j, before in old @towers {
+      if j < i { rides(before, @towers[j], blocks) } else { @towers[j] == before }
+    }
+
+    invariant @falls == old @falls + new_falls(old @towers, @towers, i, now)
+
     if not tower.is_standing { continue }  // Its pen is lifted.
     if tower.tick(blocks[tower.design.block]) { @falls.push(Fall { tower: i, tick: now }) }
     @drum.draw(@seismographs.size + i, tower.sway())
@@ -71,6 +131,12 @@ pub fn Shaking.ring_down(edit self, blocks: [Block], now: Int, ticks: Int) -> In
 }
 
 pub fn Shaking.rebuild(edit self, blocks: [Block]) {
+  claim @seismographs == old @seismographs and @falls == old @falls and @drum == old @drum
+  claim @towers.size == old @towers.size
+  claim every i, before in old @towers {
+    blocks.get(before.design.block) is some(ground) and @towers[i] == before.rebuilt(ground)
+  }
+
   for edit tower in @towers { tower.rebuild(blocks[tower.design.block]) }
 }
 

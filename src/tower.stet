@@ -22,6 +22,9 @@ pub type Tower {
 }
 
 pub fn Tower.new(design: Design) -> Tower {
+  claim result.design == design and result.is_standing and result.widest_sway == 0
+  claim result.is_still()
+
   Tower { design, pendulum: Pendulum.new(design.period, design.damping) }
 }
 
@@ -29,10 +32,24 @@ pub fn Tower.is_still(self) -> Bool { not @is_standing or @pendulum.is_still() }
 
 pub fn Tower.sway(self) -> Int { @pendulum.sway() }
 
+// What a tick on this ground makes of a tower. It falls as soon as it sways past its limit, and
+// then stays as it fell.
+pub spec fn Tower.becomes(self, after: Tower, ground: Block) -> Bool {
+  if not @is_standing { return after == self }
+  sway = after.pendulum.sway().abs()
+  after.design == @design
+    and @pendulum.ticked(ground) == after.pendulum
+    and after.widest_sway == max(@widest_sway, sway)
+    and after.is_standing == (sway <= @design.limit)
+}
+
 // Returns whether it fell in this tick.
 pub inline fn Tower.tick(edit self, ground: Block) -> Bool {
   // No tower sways or falls unless its block slips.
   claim if (old self).is_still() and ground.is_stuck() { not result and self == old self }
+
+  claim (old self).becomes(self, ground)
+  claim result == (old @is_standing and not @is_standing)
 
   if not @is_standing { return false }
   @pendulum.tick(ground)
@@ -44,7 +61,18 @@ pub inline fn Tower.tick(edit self, ground: Block) -> Bool {
 
 // Stands it up again, if it has fallen.
 pub fn Tower.rebuild(edit self, ground: Block) {
+  claim @is_standing and @design == old @design and @widest_sway == old @widest_sway
+  claim if old @is_standing { self == old self } else { @sway() == 0 }
+  claim if not old @is_standing and ground.is_stuck() { @is_still() }
+
   if @is_standing { return }
   @is_standing = true
   @pendulum.steady(ground)
+}
+
+// Returns it as `rebuild` leaves it. Claims use this, as they can't edit.
+pub fn Tower.rebuilt(self, ground: Block) -> Tower {
+  var next = self
+  next.rebuild(ground)
+  next
 }
