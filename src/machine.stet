@@ -6,6 +6,9 @@ import ./drum { Paper }
 import ./exhibit { Exhibit, StrokeTicks }
 import ./row { Row, all_hold }
 import ./shaking { Fall, Shaking }
+import ./stepping {
+  blocks_at, crank_at, is_scripted, is_slipping_at, is_wrecked_at, place_after, time_after,
+}
 import ./units { Position }
 
 pub data TowerReport { widest_sway: Int, is_standing: Bool }
@@ -30,24 +33,66 @@ pub fn run(exhibit: Exhibit) -> Outcome {
   // The catalog is in order, and no two of its slips overlap.
   claim if succeeds { is_in_order(result.slips) }
 
+  // The crank ends where the script's last stroke does, and no sooner.
+  spec script_end = time_after(exhibit.actions, exhibit.actions.size)
+  claim if succeeds {
+    result.crank == place_after(exhibit.actions, exhibit.actions.size)
+      and result.ticks >= script_end
+  }
+
+  // The blocks end where stepping would leave them, and the run only fails if that would wreck one.
+  claim if succeeds {
+    every i, block in blocks_at(exhibit, result.ticks) { result.offsets.get(i) == block.offset }
+  }
+
+  claim if succeeds {
+    every tick in 1..=result.ticks { not is_wrecked_at(exhibit, tick) }
+  }
+
+  claim if fails {
+    any tick: Int { is_wrecked_at(exhibit, tick) }
+  }
+
   var machine = Machine {
+    exhibit: proof_only(exhibit),
     row: Row.new(exhibit.blocks),
     catalog: Catalog.new(exhibit.blocks.size),
     shaking: Shaking.new(exhibit),
   }
 
-  for action in exhibit.actions {
-    invariant machine.is_cataloged() and machine.row.blocks.size == exhibit.blocks.size
+  for i, action in exhibit.actions {
+    invariant machine.is_cataloged() and machine.is_in_step() and machine.exhibit == exhibit
+    invariant machine.now == time_after(exhibit.actions, i)
+    invariant machine.crank == place_after(exhibit.actions, i)
 
+    proof stepping.each_turn_is_scripted(exhibit, i)
     match action {
       :turn(to, duration) => machine.turn(to, duration)
       :rebuild => machine.shaking.rebuild(machine.row.blocks)
     }
   }
 
-  while machine.slip is not none { machine.tick(machine.crank) }
+  while machine.slip is not none {
+    invariant machine.is_cataloged() and machine.is_in_step() and machine.exhibit == exhibit
+    invariant machine.now >= script_end
+    invariant machine.crank == place_after(exhibit.actions, exhibit.actions.size)
 
+    proof stepping.crank_stays_put(exhibit, machine.now + 1)
+    machine.tick(machine.crank)
+  }
+
+  spec last_slip_end = machine.now
   machine.now += machine.shaking.ring_down(machine.row.blocks, machine.now, Int.max_value())
+  proof {
+    prove every tick in last_slip_end + 1..=machine.now {
+      crank_at(exhibit, tick) == machine.crank
+    } by {
+      stepping.crank_stays_put(exhibit, tick)
+    }
+
+    stepping.quiet_stretch(exhibit, last_slip_end, machine.now)
+  }
+
   Outcome {
     slips: machine.catalog.slips,
     offsets: machine.row.blocks.map(block => block.offset),
@@ -63,6 +108,7 @@ pub fn run(exhibit: Exhibit) -> Outcome {
 }
 
 type Machine {
+  exhibit: ProofOnly<Exhibit>,
   row: Row,
   catalog: Catalog,
   shaking: Shaking,
@@ -82,9 +128,22 @@ spec fn Machine.is_cataloged(self) -> Bool {
   }
 }
 
+// The row is as stepping through every tick would have left it.
+spec fn Machine.is_in_step(self) -> Bool {
+  @now >= 0
+    and @row.blocks == blocks_at(@exhibit, @now)
+    and (@slip is not none) == is_slipping_at(@exhibit, @now)
+    and (@slip is not none or all_hold(@row.blocks, @crank))
+    and every tick in 1..=@now { not is_wrecked_at(@exhibit, tick) }
+}
+
 fn Machine.is_quiet(self) -> Bool { @slip is none and @row.is_asleep(@crank) }
 
 fn Machine.turn(edit self, to: Position, duration: StrokeTicks) {
+  proved require @is_in_step()
+    and is_scripted(@exhibit, Stroke { from: @crank, to, duration }, @now)
+  claim @exhibit == old @exhibit
+  claim if succeeds { @is_in_step() } else { is_wrecked_at(@exhibit, @now) }
   proved require @is_cataloged()
   claim if succeeds { @is_cataloged() and @row.blocks.size == old @row.blocks.size }
 
@@ -95,6 +154,8 @@ fn Machine.turn(edit self, to: Position, duration: StrokeTicks) {
   while crank.ticks_left() > 0 {
     // The clock keeps step with the crank, whether a tick is run or skipped.
     invariant @crank == crank.position() and @now == old @now + crank.elapsed
+    invariant crank.stroke == Stroke { from: old @crank, to, duration }
+    invariant @is_cataloged() and @is_in_step() and @exhibit == old @exhibit
 
     if @is_quiet() { @skip_quiet(edit crank) }
     if crank.ticks_left() == 0 { break }
@@ -106,6 +167,8 @@ fn Machine.turn(edit self, to: Position, duration: StrokeTicks) {
 // Jumps to the last tick before a block breaks loose, or else to the end of the stroke.
 fn Machine.skip_quiet(edit self, edit crank: Crank) {
   proved require @is_quiet() and @crank == crank.position()
+  proved require @is_in_step() and is_scripted(@exhibit, crank.stroke, @now - crank.elapsed)
+  claim @is_in_step() and @exhibit == old @exhibit
 
   // Every block holds in every tick that's skipped, so stepping through them would have changed
   // nothing in the row, and begun no slip.
@@ -118,6 +181,7 @@ fn Machine.skip_quiet(edit self, edit crank: Crank) {
   claim @now - old @now == crank.elapsed - old crank.elapsed >= 0
 
   ticks = crank.ticks_inside(@row.calm)
+  proof stepping.quiet_stretch(@exhibit, @now, @now + ticks)
   _ = @shaking.ring_down(@row.blocks, @now, ticks)
   crank.skip(ticks)
   @crank = crank.position()
@@ -125,6 +189,9 @@ fn Machine.skip_quiet(edit self, edit crank: Crank) {
 }
 
 fn Machine.tick(edit self, crank: Position) {
+  proved require @is_in_step() and crank == crank_at(@exhibit, @now + 1)
+  claim @exhibit == old @exhibit
+  claim if succeeds { @is_in_step() } else { is_wrecked_at(@exhibit, @now) }
   proved require @is_cataloged()
   claim if succeeds { @is_cataloged() and @row.blocks.size == old @row.blocks.size }
   claim @crank == crank and @now == old @now + 1

@@ -121,6 +121,8 @@ fn Shaking.shake(edit self, blocks: [Block], now: Int) {
 // Runs on from `now` with every block stuck, until nothing sways or the ticks are used up. Returns
 // how many it ran. Any more would have changed nothing.
 pub fn Shaking.ring_down(edit self, blocks: [Block], now: Int, ticks: Int) -> Int {
+  claim result >= 0
+
   var used = 0
   while used < ticks and not @is_still() {
     used += 1

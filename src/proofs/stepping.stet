@@ -1,0 +1,65 @@
+// Facts about stepping that the machine's proofs use.
+part of stepping
+
+proof fn earlier_actions_are_over(actions: [Action], count: Int, tick: Int) {
+  require 0 <= count <= actions.size, tick > time_after(actions, count)
+  claim crank_from(actions, 0, tick) == crank_from(actions, count, tick)
+
+  if count > 0 { earlier_actions_are_over(actions, count - 1, tick) }
+}
+
+// Whether the script makes this stroke, beginning after tick `start`.
+pub spec fn is_scripted(exhibit: Exhibit, stroke: Stroke, start: Int) -> Bool {
+  every tick in start + 1..=start + stroke.duration {
+    crank_at(exhibit, tick) == position_at(stroke, tick - start)
+  }
+}
+
+pub proof fn each_turn_is_scripted(exhibit: Exhibit, index: Int) {
+  require 0 <= index < exhibit.actions.size
+  claim if exhibit.actions[index] is :turn(to, duration) {
+    is_scripted(
+      exhibit,
+      Stroke { from: place_after(exhibit.actions, index), to, duration },
+      time_after(exhibit.actions, index),
+    )
+  }
+
+  start = time_after(exhibit.actions, index)
+  prove every tick in start + 1..=time_after(exhibit.actions, index + 1) {
+    crank_at(exhibit, tick) == crank_from(exhibit.actions, index, tick)
+  } by {
+    earlier_actions_are_over(exhibit.actions, index, tick)
+  }
+}
+
+pub proof fn crank_stays_put(exhibit: Exhibit, tick: Int) {
+  require tick > time_after(exhibit.actions, exhibit.actions.size)
+  claim crank_at(exhibit, tick) == place_after(exhibit.actions, exhibit.actions.size)
+
+  earlier_actions_are_over(exhibit.actions, exhibit.actions.size, tick)
+}
+
+pub proof fn holding_changes_nothing(blocks: [Block], crank: Position) {
+  require all_hold(blocks, crank)
+  claim stepped(blocks, crank) == blocks and not wrecks(blocks, crank)
+}
+
+// If the blocks hold wherever the crank goes in a stretch of ticks, nothing happens to them.
+pub proof fn quiet_stretch(exhibit: Exhibit, from: Int, to: Int) {
+  require 0 <= from <= to
+  require every tick in from + 1..=to {
+    all_hold(blocks_at(exhibit, from), crank_at(exhibit, tick))
+  }
+
+  decreases to - from
+  claim every tick in from..=to { blocks_at(exhibit, tick) == blocks_at(exhibit, from) }
+  claim every tick in from + 1..=to {
+    not is_slipping_at(exhibit, tick) and not is_wrecked_at(exhibit, tick)
+  }
+
+  if from < to {
+    quiet_stretch(exhibit, from, to - 1)
+    holding_changes_nothing(blocks_at(exhibit, from), crank_at(exhibit, to))
+  }
+}

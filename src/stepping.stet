@@ -1,0 +1,62 @@
+// Says what an exhibit does if every block is stepped through every tick, and nothing is skipped.
+// None of this is built. It's what the machine's claims compare the machine with.
+//
+// Ticks are numbered from 1, and tick 0 is the start.
+part proofs/stepping
+
+import ./block { Block }
+import ./crank { Stroke, position_at }
+import ./exhibit { Action, Exhibit }
+import ./row { all_hold, stepped, wrecks }
+import ./units { Position }
+
+// The tick in which the script's first `count` actions end.
+pub spec fn time_after(actions: [Action], count: Int) -> Int {
+  claim result >= 0
+
+  if count <= 0 or count > actions.size { return 0 }
+  time_after(actions, count - 1)
+    + if actions[count - 1] is :turn(_, duration) { duration } else { 0 }
+}
+
+// Where those actions leave the crank.
+pub spec fn place_after(actions: [Action], count: Int) -> Position {
+  if count <= 0 or count > actions.size { return 0 }
+  if actions[count - 1] is :turn(to, _) { to } else { place_after(actions, count - 1) }
+}
+
+// Where the script has the crank in a tick. After the last stroke, it stays put.
+pub spec fn crank_at(exhibit: Exhibit, tick: Int) -> Position {
+  crank_from(exhibit.actions, 0, tick)
+}
+
+// The same, if the first `count` actions have ended before that tick.
+spec fn crank_from(actions: [Action], count: Int, tick: Int) -> Position {
+  decreases actions.size - count
+
+  from = place_after(actions, count)
+  elapsed = tick - time_after(actions, count)
+  if count < 0 or count >= actions.size or elapsed <= 0 { return from }
+  if actions[count] is :turn(to, duration) and elapsed <= duration {
+    return position_at(Stroke { from, to, duration }, elapsed)
+  }
+
+  crank_from(actions, count + 1, tick)
+}
+
+// The blocks as a tick leaves them.
+pub spec fn blocks_at(exhibit: Exhibit, tick: Int) -> [Block] {
+  claim result.size == exhibit.blocks.size
+
+  if tick <= 0 { return exhibit.blocks.map(settings => Block.new(settings)) }
+  stepped(blocks_at(exhibit, tick - 1), crank_at(exhibit, tick))
+}
+
+pub spec fn is_wrecked_at(exhibit: Exhibit, tick: Int) -> Bool {
+  tick > 0 and wrecks(blocks_at(exhibit, tick - 1), crank_at(exhibit, tick))
+}
+
+// Whether some block is sliding or overloaded in a tick.
+pub spec fn is_slipping_at(exhibit: Exhibit, tick: Int) -> Bool {
+  tick > 0 and not all_hold(blocks_at(exhibit, tick - 1), crank_at(exhibit, tick))
+}
