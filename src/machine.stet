@@ -7,7 +7,8 @@ import ./exhibit { Exhibit, StrokeTicks }
 import ./row { Row, all_hold }
 import ./shaking { Fall, Shaking }
 import ./stepping {
-  blocks_at, crank_at, is_scripted, is_slipping_at, is_wrecked_at, place_after, time_after,
+  blocks_at, crank_at, is_scripted, is_slipping_at, is_true_entry, is_true_onset, is_wrecked_at,
+  onset_ticks, place_after, time_after,
 }
 import ./units { Position }
 
@@ -32,6 +33,12 @@ pub fn run(exhibit: Exhibit) -> Outcome {
 
   // The catalog is in order, and no two of its slips overlap.
   claim if succeeds { is_in_order(result.slips) }
+
+  // It has one entry for each slip that stepping would give, and all that the entry says is true.
+  claim if succeeds {
+    result.slips.map(slip => slip.onset.tick) == onset_ticks(exhibit, result.ticks)
+      and every slip in result.slips { is_true_entry(exhibit, slip) }
+  }
 
   // The crank ends where the script's last stroke does, and no sooner.
   spec script_end = time_after(exhibit.actions, exhibit.actions.size)
@@ -128,13 +135,28 @@ spec fn Machine.is_cataloged(self) -> Bool {
   }
 }
 
-// The row is as stepping through every tick would have left it.
+// Everything is as stepping through every tick would have left it.
 spec fn Machine.is_in_step(self) -> Bool {
-  @now >= 0
-    and @row.blocks == blocks_at(@exhibit, @now)
+  @now >= 0 and @is_row_in_step() and @is_catalog_in_step()
+}
+
+spec fn Machine.is_row_in_step(self) -> Bool {
+  @row.blocks == blocks_at(@exhibit, @now)
     and (@slip is not none) == is_slipping_at(@exhibit, @now)
     and (@slip is not none or all_hold(@row.blocks, @crank))
     and every tick in 1..=@now { not is_wrecked_at(@exhibit, tick) }
+}
+
+spec fn Machine.is_catalog_in_step(self) -> Bool {
+  if not every slip in @catalog.slips { is_true_entry(@exhibit, slip) } { return false }
+  listed = @catalog.slips.map(slip => slip.onset.tick)
+  onset = @slip else return listed == onset_ticks(@exhibit, @now)
+  listed + [onset.tick] == onset_ticks(@exhibit, @now)
+    and is_true_onset(@exhibit, onset)
+    and (every tick in onset.tick..=@now { is_slipping_at(@exhibit, tick) })
+    and every i, block in blocks_at(@exhibit, onset.tick - 1) {
+      @catalog.offsets.get(i) == block.offset
+    }
 }
 
 fn Machine.is_quiet(self) -> Bool { @slip is none and @row.is_asleep(@crank) }

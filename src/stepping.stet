@@ -5,9 +5,10 @@
 part proofs/stepping
 
 import ./block { Block }
+import ./catalog { Onset, Slip, end_of, is_tidy, moved }
 import ./crank { Stroke, position_at }
 import ./exhibit { Action, Exhibit }
-import ./row { all_hold, stepped, wrecks }
+import ./row { all_hold, holds, stepped, wrecks }
 import ./units { Position }
 
 // The tick in which the script's first `count` actions end.
@@ -59,4 +60,37 @@ pub spec fn is_wrecked_at(exhibit: Exhibit, tick: Int) -> Bool {
 // Whether some block is sliding or overloaded in a tick.
 pub spec fn is_slipping_at(exhibit: Exhibit, tick: Int) -> Bool {
   tick > 0 and not all_hold(blocks_at(exhibit, tick - 1), crank_at(exhibit, tick))
+}
+
+pub spec fn slip_begins_at(exhibit: Exhibit, tick: Int) -> Bool {
+  is_slipping_at(exhibit, tick) and not is_slipping_at(exhibit, tick - 1)
+}
+
+// Each tick up to `last` in which a slip begins, in order.
+pub spec fn onset_ticks(exhibit: Exhibit, last: Int) -> [Int] {
+  if last <= 0 { return [] }
+  onset_ticks(exhibit, last - 1) + if slip_begins_at(exhibit, last) { [last] } else { [] }
+}
+
+// Whether a slip begins in that tick, with the crank there, and that's the lowest numbered block to
+// break loose.
+pub spec fn is_true_onset(exhibit: Exhibit, onset: Onset) -> Bool {
+  before = blocks_at(exhibit, onset.tick - 1)
+  slip_begins_at(exhibit, onset.tick)
+    and onset.crank == crank_at(exhibit, onset.tick)
+    and not holds(before, onset.block, onset.crank)
+    and every i in 0..onset.block { holds(before, i, onset.crank) }
+}
+
+// Whether a catalog's entry has a slip's onset, its whole length and how far it moved each block.
+pub spec fn is_true_entry(exhibit: Exhibit, slip: Slip) -> Bool {
+  before = blocks_at(exhibit, slip.onset.tick - 1)
+  after = blocks_at(exhibit, end_of(slip))
+  is_true_onset(exhibit, slip.onset)
+    and (every tick in slip.onset.tick..end_of(slip) { is_slipping_at(exhibit, tick) })
+    and not is_slipping_at(exhibit, end_of(slip))
+    and is_tidy(slip.movements, after.size)
+    and every i in 0..after.size {
+      moved(slip.movements, i) == after[i].offset - before[i].offset
+    }
 }

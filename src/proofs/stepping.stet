@@ -58,6 +58,8 @@ pub proof fn quiet_stretch(exhibit: Exhibit, from: Int, to: Int) {
     not is_slipping_at(exhibit, tick) and not is_wrecked_at(exhibit, tick)
   }
 
+  claim onset_ticks(exhibit, to) == onset_ticks(exhibit, from)
+
   if from < to {
     quiet_stretch(exhibit, from, to - 1)
     holding_changes_nothing(blocks_at(exhibit, from), crank_at(exhibit, to))
