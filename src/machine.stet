@@ -7,8 +7,8 @@ import ./exhibit { Exhibit, StrokeTicks }
 import ./row { Row, all_hold }
 import ./shaking { Fall, Shaking }
 import ./stepping {
-  blocks_at, crank_at, is_scripted, is_slipping_at, is_true_entry, is_true_onset, is_wrecked_at,
-  onset_ticks, place_after, time_after,
+  blocks_at, crank_at, is_at_rest, is_scripted, is_slipping_at, is_true_entry, is_true_onset,
+  is_wrecked_at, onset_ticks, place_after, shaking_at, time_after,
 }
 import ./units { Position }
 
@@ -60,6 +60,24 @@ pub fn run(exhibit: Exhibit) -> Outcome {
     any tick: Int { is_wrecked_at(exhibit, tick) }
   }
 
+  // So do the towers and the pens.
+  claim if succeeds {
+    shaking_at(exhibit, exhibit.actions.size, result.ticks) is some(shaking)
+      and result.falls == shaking.falls
+      and result.paper == shaking.into_paper()
+      and result.towers.size == shaking.towers.size
+      and every i, tower in shaking.towers {
+        result.towers[i].widest_sway == tower.widest_sway
+          and result.towers[i].is_standing == tower.is_standing
+      }
+  }
+
+  // The run ends in the first tick, from the script's end on, in which everything is at rest.
+  claim if succeeds {
+    is_at_rest(exhibit, result.ticks)
+      and every tick in script_end..result.ticks { not is_at_rest(exhibit, tick) }
+  }
+
   var machine = Machine {
     exhibit: proof_only(exhibit),
     row: Row.new(exhibit.blocks),
@@ -69,10 +87,11 @@ pub fn run(exhibit: Exhibit) -> Outcome {
 
   for i, action in exhibit.actions {
     invariant machine.is_cataloged() and machine.is_in_step() and machine.exhibit == exhibit
-    invariant machine.now == time_after(exhibit.actions, i)
+    invariant machine.begun == i and machine.now == time_after(exhibit.actions, i)
     invariant machine.crank == place_after(exhibit.actions, i)
 
     proof stepping.each_turn_is_scripted(exhibit, i)
+    machine.begun = proof_only(i + 1)
     match action {
       :turn(to, duration) => machine.turn(to, duration)
       :rebuild => machine.shaking.rebuild(machine.row.blocks)
@@ -81,7 +100,8 @@ pub fn run(exhibit: Exhibit) -> Outcome {
 
   while machine.slip is not none {
     invariant machine.is_cataloged() and machine.is_in_step() and machine.exhibit == exhibit
-    invariant machine.now >= script_end
+    invariant machine.begun == exhibit.actions.size and machine.now >= script_end
+    invariant every tick in script_end..machine.now { is_slipping_at(exhibit, tick) }
     invariant machine.crank == place_after(exhibit.actions, exhibit.actions.size)
 
     proof stepping.crank_stays_put(exhibit, machine.now + 1)
@@ -89,6 +109,7 @@ pub fn run(exhibit: Exhibit) -> Outcome {
   }
 
   spec last_slip_end = machine.now
+  spec ringing = machine.shaking
   machine.now += machine.shaking.ring_down(machine.row.blocks, machine.now, Int.max_value())
   proof {
     prove every tick in last_slip_end + 1..=machine.now {
@@ -98,6 +119,7 @@ pub fn run(exhibit: Exhibit) -> Outcome {
     }
 
     stepping.quiet_stretch(exhibit, last_slip_end, machine.now)
+    stepping.rings_down(exhibit, machine.begun, ringing, last_slip_end, machine.now - last_slip_end)
   }
 
   Outcome {
@@ -116,6 +138,7 @@ pub fn run(exhibit: Exhibit) -> Outcome {
 
 type Machine {
   exhibit: ProofOnly<Exhibit>,
+  begun: ProofOnly<Int> = proof_only(0),  // how many of its actions
   row: Row,
   catalog: Catalog,
   shaking: Shaking,
@@ -137,7 +160,7 @@ spec fn Machine.is_cataloged(self) -> Bool {
 
 // Everything is as stepping through every tick would have left it.
 spec fn Machine.is_in_step(self) -> Bool {
-  @now >= 0 and @is_row_in_step() and @is_catalog_in_step()
+  @now >= 0 and @is_row_in_step() and @is_catalog_in_step() and @is_shaking_in_step()
 }
 
 spec fn Machine.is_row_in_step(self) -> Bool {
@@ -159,12 +182,19 @@ spec fn Machine.is_catalog_in_step(self) -> Bool {
     }
 }
 
+spec fn Machine.is_shaking_in_step(self) -> Bool {
+  0 <= @begun <= @exhibit.actions.size
+    and @now >= time_after(@exhibit.actions, @begun - 1)
+    and shaking_at(@exhibit, @begun, @now) == @shaking
+    and (@now > 0 or @shaking.is_still())
+}
+
 fn Machine.is_quiet(self) -> Bool { @slip is none and @row.is_asleep(@crank) }
 
 fn Machine.turn(edit self, to: Position, duration: StrokeTicks) {
   proved require @is_in_step()
     and is_scripted(@exhibit, Stroke { from: @crank, to, duration }, @now)
-  claim @exhibit == old @exhibit
+  claim @exhibit == old @exhibit and @begun == old @begun
   claim if succeeds { @is_in_step() } else { is_wrecked_at(@exhibit, @now) }
   proved require @is_cataloged()
   claim if succeeds { @is_cataloged() and @row.blocks.size == old @row.blocks.size }
@@ -177,7 +207,10 @@ fn Machine.turn(edit self, to: Position, duration: StrokeTicks) {
     // The clock keeps step with the crank, whether a tick is run or skipped.
     invariant @crank == crank.position() and @now == old @now + crank.elapsed
     invariant crank.stroke == Stroke { from: old @crank, to, duration }
-    invariant @is_cataloged() and @is_in_step() and @exhibit == old @exhibit
+    invariant @is_cataloged()
+      and @is_in_step()
+      and @exhibit == old @exhibit
+      and @begun == old @begun
 
     if @is_quiet() { @skip_quiet(edit crank) }
     if crank.ticks_left() == 0 { break }
@@ -190,7 +223,7 @@ fn Machine.turn(edit self, to: Position, duration: StrokeTicks) {
 fn Machine.skip_quiet(edit self, edit crank: Crank) {
   proved require @is_quiet() and @crank == crank.position()
   proved require @is_in_step() and is_scripted(@exhibit, crank.stroke, @now - crank.elapsed)
-  claim @is_in_step() and @exhibit == old @exhibit
+  claim @is_in_step() and @exhibit == old @exhibit and @begun == old @begun
 
   // Every block holds in every tick that's skipped, so stepping through them would have changed
   // nothing in the row, and begun no slip.
@@ -204,15 +237,17 @@ fn Machine.skip_quiet(edit self, edit crank: Crank) {
 
   ticks = crank.ticks_inside(@row.calm)
   proof stepping.quiet_stretch(@exhibit, @now, @now + ticks)
-  _ = @shaking.ring_down(@row.blocks, @now, ticks)
+  proof stepping.rings_down(@exhibit, @begun, @shaking, @now, ticks)
+  _used = @shaking.ring_down(@row.blocks, @now, ticks)
   crank.skip(ticks)
   @crank = crank.position()
   @now += ticks
+  proof stepping.stays_still(old @shaking, @row.blocks, old @now, _used, ticks)
 }
 
 fn Machine.tick(edit self, crank: Position) {
   proved require @is_in_step() and crank == crank_at(@exhibit, @now + 1)
-  claim @exhibit == old @exhibit
+  claim @exhibit == old @exhibit and @begun == old @begun
   claim if succeeds { @is_in_step() } else { is_wrecked_at(@exhibit, @now) }
   proved require @is_cataloged()
   claim if succeeds { @is_cataloged() and @row.blocks.size == old @row.blocks.size }

@@ -118,13 +118,31 @@ fn Shaking.shake(edit self, blocks: [Block], now: Int) {
   @drum.advance()
 }
 
+// It after the `count` ticks that follow `now`, with every block stuck.
+pub spec fn rung(start: Shaking, blocks: [Block], now: Int, count: Int) -> Shaking? {
+  require are_stuck(blocks) and now >= 0
+
+  if count <= 0 { return start }
+  (try rung(start, blocks, now, count - 1)).ticked(blocks, false, try Int.of(now + count))
+}
+
 // Runs on from `now` with every block stuck, until nothing sways or the ticks are used up. Returns
 // how many it ran. Any more would have changed nothing.
 pub fn Shaking.ring_down(edit self, blocks: [Block], now: Int, ticks: Int) -> Int {
-  claim result >= 0
+  proved require are_stuck(blocks) and now >= 0 and ticks >= 0
+  claim 0 <= result <= ticks and (result == ticks or @is_still())
+  claim rung(old self, blocks, now, result) == self
+  claim every count in 0..result {
+    rung(old self, blocks, now, count) is some(earlier) and not earlier.is_still()
+  }
 
   var used = 0
   while used < ticks and not @is_still() {
+    invariant 0 <= used <= ticks and rung(old self, blocks, now, used) == self
+    invariant every count in 0..used {
+      rung(old self, blocks, now, count) is some(earlier) and not earlier.is_still()
+    }
+
     used += 1
     @shake(blocks, now + used)
   }
@@ -143,3 +161,26 @@ pub fn Shaking.rebuild(edit self, blocks: [Block]) {
 }
 
 pub fn Shaking.into_paper(take self) -> Paper { (take @drum).into_paper() }
+
+// These return it as `mark_slip`, `tick` and `rebuild` leave it. Claims use them, as they can't
+// edit, and to a claim each is none if the call would panic.
+pub fn Shaking.marked(self) -> Shaking? {
+  var next = self
+  next.mark_slip()
+  next
+}
+
+pub fn Shaking.ticked(self, blocks: [Block], is_slipping: Bool, now: Int) -> Shaking? {
+  proved require is_slipping or are_stuck(blocks)
+  claim if not is_slipping and @is_still() { result == self }
+
+  var next = self
+  next.tick(blocks, is_slipping, now)
+  next
+}
+
+pub fn Shaking.rebuilt(self, blocks: [Block]) -> Shaking? {
+  var next = self
+  next.rebuild(blocks)
+  next
+}

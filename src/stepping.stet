@@ -9,6 +9,7 @@ import ./catalog { Onset, Slip, end_of, is_tidy, moved }
 import ./crank { Stroke, position_at }
 import ./exhibit { Action, Exhibit }
 import ./row { all_hold, holds, stepped, wrecks }
+import ./shaking { Shaking, are_stuck, rung }
 import ./units { Position }
 
 // The tick in which the script's first `count` actions end.
@@ -93,4 +94,33 @@ pub spec fn is_true_entry(exhibit: Exhibit, slip: Slip) -> Bool {
     and every i in 0..after.size {
       moved(slip.movements, i) == after[i].offset - before[i].offset
     }
+}
+
+// The towers, the seismographs and the drum as a tick leaves them, once the script's first `begun`
+// actions have begun. That count is needed because a rebuild takes no time. It's none if their
+// arithmetic would overflow.
+pub spec fn shaking_at(exhibit: Exhibit, begun: Int, tick: Int) -> Shaking? {
+  require begun <= exhibit.actions.size
+  decreases (max(begun, 0), max(tick, 0))
+
+  if tick > time_after(exhibit.actions, begun - 1) {
+    before = try shaking_at(exhibit, begun, tick - 1)
+    marked = if slip_begins_at(exhibit, tick) { try before.marked() } else { before }
+    return marked.ticked(blocks_at(exhibit, tick), is_slipping_at(exhibit, tick), try Int.of(tick))
+  }
+
+  if begun <= 0 { return Shaking.new(exhibit) }
+  before = try shaking_at(exhibit, begun - 1, tick)
+  if exhibit.actions[begun - 1] is :rebuild {
+    before.rebuilt(blocks_at(exhibit, tick))
+  } else {
+    before
+  }
+}
+
+// Whether nothing slips or sways in a tick after the script has ended.
+pub spec fn is_at_rest(exhibit: Exhibit, tick: Int) -> Bool {
+  not is_slipping_at(exhibit, tick)
+    and shaking_at(exhibit, exhibit.actions.size, tick) is some(shaking)
+    and shaking.is_still()
 }

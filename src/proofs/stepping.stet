@@ -65,3 +65,27 @@ pub proof fn quiet_stretch(exhibit: Exhibit, from: Int, to: Int) {
     holding_changes_nothing(blocks_at(exhibit, from), crank_at(exhibit, to))
   }
 }
+
+// In a quiet stretch, the towers and the pens only ring down.
+pub proof fn rings_down(exhibit: Exhibit, begun: Int, start: Shaking, from: Int, count: Int) {
+  require 0 <= begun <= exhibit.actions.size, from >= time_after(exhibit.actions, begun - 1)
+  require count >= 0, shaking_at(exhibit, begun, from) == start, are_stuck(blocks_at(exhibit, from))
+  require every tick in from + 1..=from + count {
+    not is_slipping_at(exhibit, tick) and blocks_at(exhibit, tick) == blocks_at(exhibit, from)
+  }
+
+  claim every tick in from..=from + count {
+    shaking_at(exhibit, begun, tick) == rung(start, blocks_at(exhibit, from), from, tick - from)
+  }
+
+  if count > 0 { rings_down(exhibit, begun, start, from, count - 1) }
+}
+
+// Once nothing sways, more ticks change nothing.
+pub proof fn stays_still(start: Shaking, blocks: [Block], now: Int, used: Int, count: Int) {
+  require are_stuck(blocks), now >= 0, 0 <= used <= count, now + count <= Int.max_value()
+  require rung(start, blocks, now, used) is some(shaking) and (used == count or shaking.is_still())
+  claim rung(start, blocks, now, count) == rung(start, blocks, now, used)
+
+  if used < count { stays_still(start, blocks, now, used, count - 1) }
+}
