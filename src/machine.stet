@@ -7,9 +7,10 @@ import ./exhibit { Exhibit, StrokeTicks }
 import ./row { Row, all_hold }
 import ./shaking { Fall, Shaking }
 import ./stepping {
-  blocks_at, crank_at, is_at_rest, is_scripted, is_slipping_at, is_true_entry, is_true_onset,
-  is_wrecked_at, onset_ticks, place_after, shaking_at, time_after,
+  blocks_at, crank_at, has_stayed, is_at_rest, is_scripted, is_slipping_at, is_true_entry,
+  is_true_onset, is_wrecked_at, onset_ticks, place_after, shaking_at, time_after,
 }
+import ./tower { Tower }
 import ./units { Position }
 
 pub data TowerReport { widest_sway: Int, is_standing: Bool }
@@ -78,6 +79,19 @@ pub fn run(exhibit: Exhibit) -> Outcome {
       and every tick in script_end..result.ticks { not is_at_rest(exhibit, tick) }
   }
 
+  // No tower sways or falls unless its own block has broken loose...
+  claim every i, design in exhibit.towers {
+    if succeeds and has_stayed(exhibit, design.block, result.ticks) {
+      result.towers.get(i) == TowerReport { widest_sway: 0, is_standing: true }
+        and every fall in result.falls { fall.tower != i }
+    }
+  }
+
+  // ...and if nothing slips, no pen draws anything.
+  claim if succeeds and result.slips.is_empty() {
+    every trace in result.paper.traces { trace.is_empty() }
+  }
+
   var machine = Machine {
     exhibit: proof_only(exhibit),
     row: Row.new(exhibit.blocks),
@@ -120,6 +134,18 @@ pub fn run(exhibit: Exhibit) -> Outcome {
 
     stepping.quiet_stretch(exhibit, last_slip_end, machine.now)
     stepping.rings_down(exhibit, machine.begun, ringing, last_slip_end, machine.now - last_slip_end)
+    prove every i, design in exhibit.towers {
+      if has_stayed(exhibit, design.block, machine.now) {
+        machine.shaking.towers.get(i) == Tower.new(design)
+          and every fall in machine.shaking.falls { fall.tower != i }
+      }
+    } by {
+      stepping.towers_wait(exhibit, machine.begun, machine.now, i)
+    }
+
+    if machine.catalog.slips.is_empty() {
+      stepping.nothing_shakes_first(exhibit, machine.begun, machine.now)
+    }
   }
 
   Outcome {

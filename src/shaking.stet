@@ -69,6 +69,10 @@ spec fn rides(before: Tower, after: Tower, blocks: [Block]) -> Bool {
 
 // A fall for each of the first `count` towers that was standing, and now isn't.
 spec fn new_falls(before: [Tower], after: [Tower], count: Size, now: Int) -> [Fall] {
+  claim every fall in result {
+    before.get(fall.tower)?.is_standing == true and after.get(fall.tower)?.is_standing == false
+  }
+
   if count == 0 or count > before.size or count > after.size { return [] }
   i = count - 1
   has_fallen = before[i].is_standing and not after[i].is_standing
@@ -173,6 +177,7 @@ pub fn Shaking.marked(self) -> Shaking? {
 pub fn Shaking.ticked(self, blocks: [Block], is_slipping: Bool, now: Int) -> Shaking? {
   proved require is_slipping or are_stuck(blocks)
   claim if not is_slipping and @is_still() { result == self }
+  claim if result is some(next) { @becomes(next, blocks, now) }
 
   var next = self
   next.tick(blocks, is_slipping, now)

@@ -10,6 +10,7 @@ import ./crank { Stroke, position_at }
 import ./exhibit { Action, Exhibit }
 import ./row { all_hold, holds, stepped, wrecks }
 import ./shaking { Shaking, are_stuck, rung }
+import ./tower { Tower }
 import ./units { Position }
 
 // The tick in which the script's first `count` actions end.
@@ -123,4 +124,88 @@ pub spec fn is_at_rest(exhibit: Exhibit, tick: Int) -> Bool {
   not is_slipping_at(exhibit, tick)
     and shaking_at(exhibit, exhibit.actions.size, tick) is some(shaking)
     and shaking.is_still()
+}
+
+// The claims below check the definitions above against what must never happen.
+
+// Each stroke ends where and when the script says, however slow it is.
+pub proof fn strokes_arrive(exhibit: Exhibit, index: Int) {
+  require 0 <= index < exhibit.actions.size
+  claim if exhibit.actions[index] is :turn(to, duration) {
+    crank_at(exhibit, time_after(exhibit.actions, index) + duration) == to
+  }
+
+  each_turn_is_scripted(exhibit, index)
+}
+
+// A stuck block moves only when its load exceeds its grip, and then it always breaks loose.
+pub proof fn grips_hold(exhibit: Exhibit, tick: Int, i: Int) {
+  require tick > 0, 0 <= i < exhibit.blocks.size, not is_wrecked_at(exhibit, tick)
+
+  spec before = blocks_at(exhibit, tick - 1)
+  spec after = blocks_at(exhibit, tick)
+  claim before[i].grip == exhibit.blocks[i].grip
+    and before[i].spring == exhibit.blocks[i].spring
+    and before[i].link == exhibit.blocks[i].link
+  claim if holds(before, i, crank_at(exhibit, tick)) {
+    after[i] == before[i]
+  } else {
+    not before[i].is_stuck() or not after[i].is_stuck()
+  }
+
+  settings_are_kept(exhibit, tick - 1, i)
+}
+
+// No slip comes after the run has ended.
+pub proof fn rest_lasts(exhibit: Exhibit, end: Int, later: Int) {
+  require time_after(exhibit.actions, exhibit.actions.size) <= end < later
+  require not is_slipping_at(exhibit, end)
+  claim not is_slipping_at(exhibit, later)
+
+  prove every tick in end..=later {
+    crank_at(exhibit, tick) == place_after(exhibit.actions, exhibit.actions.size)
+  } by {
+    crank_stays_put(exhibit, tick)
+  }
+
+  if end > 0 {
+    holding_changes_nothing(blocks_at(exhibit, end - 1), crank_at(exhibit, end))
+  }
+
+  quiet_stretch(exhibit, end, later)
+}
+
+// Whether a block has been stuck in every tick up to `last`.
+pub spec fn has_stayed(exhibit: Exhibit, block: Int, last: Int) -> Bool {
+  every tick in 0..=last {
+    blocks_at(exhibit, tick).get(block) is some(ground) and ground.is_stuck()
+  }
+}
+
+// A tower is untouched until its own block breaks loose.
+pub proof fn towers_wait(exhibit: Exhibit, begun: Int, tick: Int, i: Int) {
+  require 0 <= begun <= exhibit.actions.size, tick >= 0, 0 <= i < exhibit.towers.size
+  require Shaking.new(exhibit) returns _, has_stayed(exhibit, exhibit.towers[i].block, tick)
+  decreases (begun, tick)
+  claim if shaking_at(exhibit, begun, tick) is some(shaking) {
+    shaking.towers.get(i) == Tower.new(exhibit.towers[i])
+      and every fall in shaking.falls { fall.tower != i }
+  }
+
+  if tick > time_after(exhibit.actions, begun - 1) {
+    towers_wait(exhibit, begun, tick - 1, i)
+  } else if begun > 0 {
+    towers_wait(exhibit, begun - 1, tick, i)
+  }
+}
+
+// Until the first slip, nothing sways and the drum stands still.
+pub proof fn nothing_shakes_first(exhibit: Exhibit, begun: Int, tick: Int) {
+  require 0 <= begun <= exhibit.actions.size, tick >= 0, onset_ticks(exhibit, tick).is_empty()
+  decreases (begun, tick)
+  claim not is_slipping_at(exhibit, tick)
+  claim if shaking_at(exhibit, begun, tick) is some(shaking) { shaking == Shaking.new(exhibit) }
+
+  if tick > 0 { nothing_shakes_first(exhibit, begun, tick - 1) }
+  if begun > 0 { nothing_shakes_first(exhibit, begun - 1, tick) }
 }

@@ -2,7 +2,7 @@
 part of stepping
 
 proof fn earlier_actions_are_over(actions: [Action], count: Int, tick: Int) {
-  require 0 <= count <= actions.size, tick > time_after(actions, count)
+  require 0 <= count <= actions.size, tick >= time_after(actions, count)
   claim crank_from(actions, 0, tick) == crank_from(actions, count, tick)
 
   if count > 0 { earlier_actions_are_over(actions, count - 1, tick) }
@@ -34,10 +34,21 @@ pub proof fn each_turn_is_scripted(exhibit: Exhibit, index: Int) {
 }
 
 pub proof fn crank_stays_put(exhibit: Exhibit, tick: Int) {
-  require tick > time_after(exhibit.actions, exhibit.actions.size)
+  require tick >= time_after(exhibit.actions, exhibit.actions.size)
   claim crank_at(exhibit, tick) == place_after(exhibit.actions, exhibit.actions.size)
 
   earlier_actions_are_over(exhibit.actions, exhibit.actions.size, tick)
+}
+
+proof fn settings_are_kept(exhibit: Exhibit, tick: Int, i: Int) {
+  require 0 <= i < exhibit.blocks.size
+
+  spec block = blocks_at(exhibit, tick)[i]
+  claim block.grip == exhibit.blocks[i].grip
+    and block.spring == exhibit.blocks[i].spring
+    and block.link == exhibit.blocks[i].link
+
+  if tick > 0 { settings_are_kept(exhibit, tick - 1, i) }
 }
 
 pub proof fn holding_changes_nothing(blocks: [Block], crank: Position) {
