@@ -18,3 +18,10 @@ pub data Exhibit {
   drum_turn: TurnTicks = 6 * second,
   actions: List<Action> = [],
 }
+
+// Whether each tower, pen and trench is on a block that's in the row.
+pub spec fn Exhibit.is_placed(self) -> Bool {
+  (every design in @towers { design.block < @blocks.size })
+    and (every block in @pens { block < @blocks.size })
+    and every block in @trenches { block < @blocks.size }
+}

@@ -26,6 +26,8 @@ pub data Outcome {
 }
 
 pub fn run(exhibit: Exhibit) -> Outcome {
+  proved require exhibit.is_placed()
+
   // Each block's final offset is the exact sum of its movements in the catalog.
   claim if succeeds {
     result.offsets.size == exhibit.blocks.size

@@ -4,6 +4,7 @@ import ./drum { max_turn, min_turn }
 import ./exhibit { Exhibit }
 import ./pendulum { max_period, min_period }
 import ./quantity { Measure }
+import ./stepping { place_after, time_after }
 import ./tower { Design, max_limit }
 import ./units { Position, Ticks, max_ticks, track_length }
 
@@ -13,6 +14,9 @@ const max_blocks = 1_000_000
 pub data Mistake { line: Int, message: Text }
 
 pub fn parse(text: Str) -> Exhibit fails Mistake {
+  claim if succeeds { result.is_placed() and not result.blocks.is_empty() }
+  claim if succeeds { time_after(result.actions, result.actions.size) <= max_ticks }
+
   var draft = Draft {}
   for index, source in text.trim_prefix(byte_order_mark).lines() {
     var line = Line { number: index + 1, words: source.cut('#').0.words().list() }
@@ -48,6 +52,9 @@ type Draft {
   crank: Position = 0,
   ticks: Ticks = 0,
 }
+  claim @exhibit.is_placed()
+  claim @crank == place_after(@exhibit.actions, @exhibit.actions.size)
+  claim @ticks == time_after(@exhibit.actions, @exhibit.actions.size)
 
 fn Draft.read(edit self, word: Str, edit line: Line) {
   command = Command.from_name(word)
@@ -182,11 +189,19 @@ fn read_time_at_speed(edit line: Line, distance: Int) -> Int {
 }
 
 fn Draft.add_turn(edit self, line: Line, distance: Int, duration: Int) {
-  @crank = Position.of(@crank + distance)
+  // The stroke goes that far from where the last one ended, and only the limits refuse it.
+  claim fails == ((old @crank + distance).abs() > track_length or old @ticks + duration > max_ticks)
+  claim if succeeds {
+    @crank == old @crank + distance
+      and @exhibit.actions == old @exhibit.actions + [:turn(@crank, duration)]
+  }
+
+  to = Position.of(@crank + distance)
     else fail line.mistake("the crank would leave the track, which runs 1000km each way")
   if duration > max_ticks - @ticks { fail line.too_long() }
+  @crank = to
   @ticks += duration
-  @exhibit.actions.push(:turn(@crank, duration))
+  @exhibit.actions.push(:turn(to, duration))
 }
 
 // The words of one line, and how many have been read.

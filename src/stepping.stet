@@ -201,7 +201,8 @@ pub proof fn towers_wait(exhibit: Exhibit, begun: Int, tick: Int, i: Int) {
 
 // Until the first slip, nothing sways and the drum stands still.
 pub proof fn nothing_shakes_first(exhibit: Exhibit, begun: Int, tick: Int) {
-  require 0 <= begun <= exhibit.actions.size, tick >= 0, onset_ticks(exhibit, tick).is_empty()
+  require 0 <= begun <= exhibit.actions.size, tick >= 0, exhibit.is_placed()
+  require onset_ticks(exhibit, tick).is_empty()
   decreases (begun, tick)
   claim not is_slipping_at(exhibit, tick)
   claim if shaking_at(exhibit, begun, tick) is some(shaking) { shaking == Shaking.new(exhibit) }
