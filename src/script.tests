@@ -1,3 +1,5 @@
+import random
+import ./drawn
 import ./units { minute, second, year }
 
 test "a script with every command" {
@@ -67,8 +69,17 @@ test complaint {
   "blocks 2\ntower A at 1"               => "2: expected a place, such as: on 3, but found 'at'"
   "blocks 2\ntower A on 3"               => "2: the block has to be from 1 to 2"
   "blocks 2\ntower A on 1 period 6s"     => "2: period has to be from 50ms to 5s"
+  "blocks 2\ntower A on 1 height 1m"     => "2: expected period, damping or limit, but found 'height'"
+  "blocks 2\ntower A on 1 damping 0%"    => "2: damping has to be from 1% to 100%"
+  "blocks 2\ntower A on 1 limit 2m"      => "2: limit has to be from 1um to 1m"
   "blocks 2\ntower A on 1\ntower A on 2" => "3: there's already a tower called A"
   "blocks 2\ntower \u{1b}[2J on 1"       => "2: that name can't be printed"
+  "blocks 2\nwait 1s\ntower A on 1"      => "3: the exhibit has to be set up before it runs, so move this line up"
+  "blocks 2\nwait 1s\npen on 1"          => "3: the exhibit has to be set up before it runs, so move this line up"
+  "blocks 2\nwait 1s\ndrum 2s"           => "3: the exhibit has to be set up before it runs, so move this line up"
+  "blocks 2\nrebuild\ntrench on 1"       => "3: the exhibit has to be set up before it runs, so move this line up"
+  "blocks 2\nwait 999999999y"            => "2: the wait has to be from 1ms to 100000000y"
+  "blocks 2\ncrank 1m at 1mm"            => "2: expected a speed, such as 2mm/s or 27mm/y, but found '1mm'"
   "blocks 2\ndrum 10ms"                  => "2: a turn of the drum has to be from 1s to 1h"
   "blocks 2\nwait 0s"                    => "2: the wait has to be from 1ms to 100000000y"
   "blocks 2\nwait 1s 2s"                 => "2: expected the end of the line, but found '2s'"
@@ -79,4 +90,92 @@ test complaint {
   "blocks 2\ncrank 1001km over 1y"       => "2: the crank would leave the track, which runs 1000km each way"
   "blocks 2\ncrank 1000km at 1um/y"      => "2: the script would last over 100 million years"
   "blocks 2\nwait 100000000y\nwait 1ms"  => "3: the script would last over 100 million years"
+}
+
+// Writes an amount in one of the units, each of which is a symbol and how many decimal places it
+// takes to reach the machine's own.
+fn written(edit rng: random.Rng, amount: Int, choices: [(Text, Int)]) -> Text {
+  (symbol, places) = choices[rng.below(choices.size)]
+  digits = amount.abs().zero_pad(places + 1)
+  point = digits.size - places
+  decimals = if places == 0 { "" } else { ".{digits[point..]}" }
+  "{if amount < 0 { "-" } else { "" }}{digits[..point]}{decimals}{symbol}"
+}
+
+const lengths: List<(Text, Int)> = [("um", 0), ("mm", 3), ("cm", 4), ("m", 6), ("km", 9)]
+const times: List<(Text, Int)> = [("ms", 0), ("s", 3)]
+const masses: List<(Text, Int)> = [("g", 0), ("kg", 3)]
+const forces: List<(Text, Int)> = [("mN", 3), ("N", 6)]
+
+// The lines of a script that describes the exhibit, among blank lines and comments.
+fn script_for(exhibit: Exhibit, seed: u32) -> List<Text> {
+  var rng = random.new(seed), crank = 0
+  var lines: List<Text> = ["# Drawn", "blocks {exhibit.blocks.size}", ""]
+  for i, block in exhibit.blocks {
+    mass = written(edit rng, block.mass, masses)
+    grip = written(edit rng, block.grip, forces)
+    lines.push("block {i + 1} mass {mass} grip {grip} sliding {block.sliding}% # link 1N/m")
+
+    // This also sets the later blocks, whose own lines then replace it.
+    lines.push("block {i + 1}-{exhibit.blocks.size} link {block.link}N/m spring {block.spring}N/m")
+  }
+
+  for tower in exhibit.towers {
+    period = written(edit rng, tower.period, times)
+    limit = written(edit rng, tower.limit, lengths)
+    settings = "limit {limit} period {period} damping {tower.damping}%"
+    lines.push("tower {tower.name} on {tower.block + 1} {settings}")
+  }
+
+  for block in exhibit.pens { lines.push("pen on {block + 1}") }
+  for block in exhibit.trenches { lines.push("\ttrench  on {block + 1}") }
+  lines.push("drum {written(edit rng, exhibit.drum_turn, times)}")
+  for action in exhibit.actions {
+    :turn(to, duration) = action else {
+      lines.push("rebuild")
+      continue
+    }
+
+    time = written(edit rng, duration, times)
+    distance = written(edit rng, to - crank, lengths)
+    lines.push(if to == crank { "wait {time}" } else { "crank {distance} over {time}" })
+    crank = to
+  }
+
+  lines
+}
+
+test "any exhibit that's written as a script reads back the same" (seed: u32) {
+  var exhibit = drawn.exhibit(seed)
+  text = script_for(exhibit, seed).join("\n")
+  if exhibit.pens.is_empty() { exhibit.pens = [(exhibit.blocks.size - 1) / 2] }
+  expect parse(text) == exhibit
+}
+
+test "a stray word is refused, on whichever line it is" (seed: u32, place: u16) {
+  var lines = script_for(drawn.exhibit(seed), seed)
+  index = Int(place) % lines.size
+  lines[index] = "{lines[index].cut('#').0} stray"
+  expect complaint(lines.join("\n")).starts_with("{index + 1}: expected ")
+}
+
+type Micrometres = Int where 1 <= it <= 1_000_000
+
+test "a stroke takes the fewest ticks that keep it within its speed" (
+  distance: Micrometres,
+  step: Micrometres,
+) {
+  (symbol, period) = each(
+    ("ms", 1),
+    ("s", 1000),
+    ("min", 60_000),
+    ("h", 3_600_000),
+    ("d", 86_400_000),
+    ("y", 31_536_000_000),
+  )
+  direction = each(-1, 1)
+  actions = parse("blocks 1\ncrank {direction * distance}um at {step}um/{symbol}").actions
+  [:turn(to, duration)] = actions[..] else panic("there's one stroke")
+  expect to == direction * distance
+  expect (duration - 1) * step < distance * period <= duration * step
 }
