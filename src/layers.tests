@@ -46,6 +46,27 @@ test "many slips share a few layers" {
     == ["111444777..............."]
 }
 
+test "the key to shared layers has every slip once, with the newest on top" {
+  var lines = List<Text>()
+  print(slips_of(List.filled(13, [1000])), [13_000], line => lines.push(line))
+  expect lines[2..10] == [
+    "Each layer is several slips, and has its first one's number if there's room.",
+    "   oooo slip 13",
+    "   ████ slips 11 to 12",
+    "   ==== slips 9 to 10",
+    "   ▒▒▒▒ slips 7 to 8",
+    "   ···· slips 5 to 6",
+    "   ▓▓▓▓ slips 3 to 4",
+    "   ░░░░ slips 1 to 2",
+  ]
+
+  // The picture's column has those textures too, in that order.
+  column = lines.filter(line => line.contains("│") or line.contains("┬"))
+  var seen = column.filter_map(line => line.char_list().last())
+  seen.dedup()
+  expect seen == "o█=▒·▓░".char_list()
+}
+
 test "a column is solid from the start to its offset, whatever the slips were" (
   distances: List<i8>,
 ) {

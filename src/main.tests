@@ -1,5 +1,6 @@
 // These tests run the real main on a simulated machine.
 import server/scenarios { CommandResult, run_command, start_command }
+import ./drawn
 
 const lone_block = "blocks 1 spring 100N/m grip 4N sliding 75%\ncrank 70mm at 1mm/y\n"
 
@@ -87,6 +88,15 @@ test "the talk's whole record" with scenarios {
     parts = Part.all.map(part => run_command("--only {part.name}", input: talk).stdout)
     expect parts.join("\n") == talk_record
   })
+}
+
+test "any exhibit's whole record can be printed" (seed: u32) {
+  exhibit = drawn.exhibit(seed)
+  outcome = machine.run(exhibit) catch _ { return }
+  var lines = List<Text>()
+  print_report(Part.all, exhibit, outcome, line => lines.push(line))
+  expect lines.count(line => line.starts_with("Slip ")) == outcome.slips.size
+  expect lines.count(line => line.starts_with("TRENCH WALL")) == exhibit.trenches.size
 }
 
 test "a record in which nothing happens" with scenarios {

@@ -1,0 +1,104 @@
+import ./catalog { Onset }
+import ./drawn
+import ./machine { TowerReport }
+import ./shaking { Fall }
+import ./tower { Design }
+import ./drum
+import ./block
+
+fn printed(exhibit: Exhibit, outcome: Outcome) -> List<Text> {
+  var lines = List<Text>()
+  print(exhibit, outcome, line => lines.push(line))
+  lines
+}
+
+// Reads a word such as "[3]" or "-1.250,". One with three decimals comes out in thousandths.
+fn number(word: Str) -> Int {
+  word.trim_chars(ascii_set("[],")).replace(".", "").to_int() else panic("{word} isn't a number")
+}
+
+// Reads a time of less than a day.
+fn tick(word: Str) -> Int {
+  parts = word.split(':').map(part => number(part))
+  parts[0] * 3_600_000 + parts[1] * 60_000 + parts[2]
+}
+
+// Works out what happened from the printed words alone, as a reader would.
+fn read_back(lines: [Text], names: [Text]) -> Outcome {
+  var outcome = Outcome { slips: [], offsets: [], crank: 0, ticks: 0 }, is_final = false
+  for line in lines {
+    words = line.words().list()
+    match words[..] {
+      [
+        "Slip",
+        count,
+        "at",
+        time,
+        "crank",
+        crank,
+        "mm,",
+        "from",
+        "block",
+        block,
+        "for",
+        span,
+        "s",
+      ] => {
+        expect number(count) == outcome.slips.size + 1
+        onset = Onset { tick: tick(time), crank: number(crank), block: number(block) - 1 }
+        outcome.slips.push(Slip { onset, duration: number(span), movements: [] })
+      }
+      [name, "fell,", delay, "s", "after", "the", "slip", "began"] => {
+        tower = names.find_where(known => known == name) else panic("there's no {name}")
+        began = outcome.slips[outcome.slips.size - 1].onset.tick
+        outcome.falls.push(Fall { tower, tick: began + number(delay) })
+      }
+      ["Final", "offsets", "at", time, "crank", crank, "mm"] => {
+        outcome.ticks = tick(time)
+        outcome.crank = number(crank)
+        is_final = true
+      }
+      [_, "on", "block", _, "is", state, "Its", "widest", "sway", "was", sway, ..] => {
+        is_standing = state == "standing."
+        outcome.towers.push(TowerReport { widest_sway: number(sway), is_standing })
+      }
+      [first, ..] if first.starts_with("[") => for pair in words.chunks(2) {
+        movement = Movement { block: number(pair[0]) - 1, distance: number(pair[1]) }
+        if is_final {
+          expect movement.block == outcome.offsets.size
+          outcome.offsets.push(movement.distance)
+        } else {
+          outcome.slips[outcome.slips.size - 1].movements.push(movement)
+        }
+      }
+      else => {}
+    }
+  }
+
+  outcome
+}
+
+test "the printed catalog reads back as what happened" (seed: u32) {
+  exhibit = drawn.exhibit(seed)
+  outcome = machine.run(exhibit) catch _ { return }
+  names = exhibit.towers.map(tower => tower.name)
+  expect read_back(printed(exhibit, outcome), names) == Outcome { ..outcome, paper: drum.Paper {} }
+}
+
+test "a fall in the very tick that a slip begins is listed under that slip" {
+  towers: List<Design> = [Design { name: "Hut", block: 0 }, Design { name: "Mast", block: 0 }]
+  slips = List.filled_by(2, i => Slip {
+    onset: Onset { tick: 1000 * (i + 1), crank: 0, block: 0 },
+    duration: 1,
+    movements: [],
+  })
+
+  falls: List<Fall> = [Fall { tower: 1, tick: 1999 }, Fall { tower: 0, tick: 2000 }]
+  outcome = Outcome { slips, falls, offsets: [0], crank: 0, ticks: 3000 }
+  expect printed(Exhibit { blocks: [block.Settings {}], towers }, outcome)[3..7] == [
+    "Slip 1 at 00:00:01.000, crank 0.000 mm, from block 1, for 0.001 s",
+    "   Mast fell, 0.999 s after the slip began",
+    "Slip 2 at 00:00:02.000, crank 0.000 mm, from block 1, for 0.001 s",
+    "   Hut fell, 0.000 s after the slip began",
+  ]
+}
