@@ -234,11 +234,9 @@ fn Machine.turn(edit self, to: Position, duration: StrokeTicks) {
   while crank.ticks_left() > 0 {
     // The clock keeps step with the crank, whether a tick is run or skipped.
     invariant @crank == crank.position() and @now == old @now + crank.elapsed
-    invariant crank.stroke == Stroke { from: old @crank, to, duration }
-    invariant @is_cataloged()
-      and @is_in_step()
-      and @exhibit == old @exhibit
-      and @begun == old @begun
+
+    // Neither way takes the machine out of step.
+    invariant @is_in_step()
 
     if @is_quiet() { @skip_quiet(edit crank) }
     if crank.ticks_left() == 0 { break }

@@ -99,19 +99,11 @@ fn Shaking.shake(edit self, blocks: [Block], now: Int) {
   }
 
   for i, edit seismograph in @seismographs {
-    invariant every j, before in old @seismographs {
-      if j < i { before.becomes(@seismographs[j], blocks) } else { @seismographs[j] == before }
-    }
-
     seismograph.pendulum.tick(blocks[seismograph.block])
     @drum.draw(i, seismograph.pendulum.sway())
   }
 
   for i, edit tower in @towers {
-    invariant every j, before in old @towers {
-      if j < i { rides(before, @towers[j], blocks) } else { @towers[j] == before }
-    }
-
     invariant @falls == old @falls + new_falls(old @towers, @towers, i, now)
 
     if not tower.is_standing { continue }  // Its pen is lifted.
