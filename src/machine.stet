@@ -1,5 +1,6 @@
 // Runs an exhibit from start to finish. It steps through each slip a tick at a time, and crosses
-// the quiet between slips in one calculation.
+// the quiet between slips in one calculation. Its claims compare it with stepping.stet, which skips
+// nothing.
 import ./catalog { Catalog, Onset, Slip, end_of, is_in_order, total_moved }
 import ./crank { Crank, Stroke, position_at }
 import ./drum { Paper }
@@ -50,17 +51,9 @@ pub fn run(exhibit: Exhibit) -> Outcome {
       and result.ticks >= script_end
   }
 
-  // The blocks end where stepping would leave them, and the run only fails if that would wreck one.
+  // The blocks end where stepping would leave them.
   claim if succeeds {
     every i, block in blocks_at(exhibit, result.ticks) { result.offsets.get(i) == block.offset }
-  }
-
-  claim if succeeds {
-    every tick in 1..=result.ticks { not is_wrecked_at(exhibit, tick) }
-  }
-
-  claim if fails {
-    any tick: Int { is_wrecked_at(exhibit, tick) }
   }
 
   // So do the towers and the pens.
@@ -73,6 +66,13 @@ pub fn run(exhibit: Exhibit) -> Outcome {
         result.towers[i].widest_sway == tower.widest_sway
           and result.towers[i].is_standing == tower.is_standing
       }
+  }
+
+  // The run fails if stepping would wreck a block, and only then.
+  claim if succeeds {
+    every tick in 1..=result.ticks { not is_wrecked_at(exhibit, tick) }
+  } else {
+    any tick: Int { is_wrecked_at(exhibit, tick) }
   }
 
   // The run ends in the first tick, from the script's end on, in which everything is at rest.
@@ -128,6 +128,7 @@ pub fn run(exhibit: Exhibit) -> Outcome {
   spec ringing = machine.shaking
   machine.now += machine.shaking.ring_down(machine.row.blocks, machine.now, Int.max_value())
   proof {
+    // The crank stays put while the last swaying dies away, so those ticks are quiet too.
     prove every tick in last_slip_end + 1..=machine.now {
       crank_at(exhibit, tick) == machine.crank
     } by {
@@ -136,6 +137,8 @@ pub fn run(exhibit: Exhibit) -> Outcome {
 
     stepping.quiet_stretch(exhibit, last_slip_end, machine.now)
     stepping.rings_down(exhibit, machine.begun, ringing, last_slip_end, machine.now - last_slip_end)
+
+    // Stepping shakes nothing without a cause, so neither has the machine.
     prove every i, design in exhibit.towers {
       if has_stayed(exhibit, design.block, machine.now) {
         machine.shaking.towers.get(i) == Tower.new(design)
@@ -165,8 +168,10 @@ pub fn run(exhibit: Exhibit) -> Outcome {
 }
 
 type Machine {
+  // Only claims read these: the exhibit, and how many of its actions have begun.
   exhibit: ProofOnly<Exhibit>,
-  begun: ProofOnly<Int> = proof_only(0),  // how many of its actions
+  begun: ProofOnly<Int> = proof_only(0),
+
   row: Row,
   catalog: Catalog,
   shaking: Shaking,
@@ -214,17 +219,16 @@ spec fn Machine.is_shaking_in_step(self) -> Bool {
   0 <= @begun <= @exhibit.actions.size
     and @now >= time_after(@exhibit.actions, @begun - 1)
     and shaking_at(@exhibit, @begun, @now) == @shaking
-    and (@now > 0 or @shaking.is_still())
+    and (@now > 0 or @shaking.is_still())  // So the last ring-down can't use up its ticks.
 }
 
 fn Machine.is_quiet(self) -> Bool { @slip is none and @row.is_asleep(@crank) }
 
 fn Machine.turn(edit self, to: Position, duration: StrokeTicks) {
-  proved require @is_in_step()
-    and is_scripted(@exhibit, Stroke { from: @crank, to, duration }, @now)
+  proved require @is_cataloged() and @is_in_step()
+  proved require is_scripted(@exhibit, Stroke { from: @crank, to, duration }, @now)
   claim @exhibit == old @exhibit and @begun == old @begun
   claim if succeeds { @is_in_step() } else { is_wrecked_at(@exhibit, @now) }
-  proved require @is_cataloged()
   claim if succeeds { @is_cataloged() and @row.blocks.size == old @row.blocks.size }
 
   // However much is skipped, the crank and the clock end up where the script says.
@@ -272,10 +276,9 @@ fn Machine.skip_quiet(edit self, edit crank: Crank) {
 }
 
 fn Machine.tick(edit self, crank: Position) {
-  proved require @is_in_step() and crank == crank_at(@exhibit, @now + 1)
+  proved require @is_cataloged() and @is_in_step() and crank == crank_at(@exhibit, @now + 1)
   claim @exhibit == old @exhibit and @begun == old @begun
   claim if succeeds { @is_in_step() } else { is_wrecked_at(@exhibit, @now) }
-  proved require @is_cataloged()
   claim if succeeds { @is_cataloged() and @row.blocks.size == old @row.blocks.size }
   claim @crank == crank and @now == old @now + 1
 

@@ -1,5 +1,6 @@
 // Says what an exhibit does if every block is stepped through every tick, and nothing is skipped.
-// None of this is built. It's what the machine's claims compare the machine with.
+// None of this is built. It's what the machine's claims compare the machine with. It takes one tick
+// of a block, and of all that shakes, from the real code, which model.tests checks.
 //
 // Ticks are numbered from 1, and tick 0 is the start.
 part proofs/stepping
