@@ -41,7 +41,11 @@ pub fn Shaking.is_still(self) -> Bool {
     and @towers.all(tower => tower.is_still())
 }
 
-pub fn Shaking.mark_slip(edit self) { @drum.mark_slip() }
+pub fn Shaking.mark_slip(edit self) {
+  claim self == Shaking { ..old self, drum: @drum }
+
+  @drum.mark_slip()
+}
 
 pub spec fn are_stuck(blocks: [Block]) -> Bool {
   every block in blocks { block.is_stuck() }
@@ -114,7 +118,7 @@ fn Shaking.shake(edit self, blocks: [Block], now: Int) {
   @drum.advance()
 }
 
-// It after the `count` ticks that follow `now`, with every block stuck.
+// What `start` becomes in the `count` ticks that follow `now`, with every block stuck.
 pub spec fn rung(start: Shaking, blocks: [Block], now: Int, count: Int) -> Shaking? {
   require are_stuck(blocks) and now >= 0
 
