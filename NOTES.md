@@ -12,13 +12,16 @@ SPEC.md is a brief, so these were decided here. The owner may want them otherwis
 1. A stuck block moves only when its load exceeds its grip, and then it always breaks loose.
 2. Skipping quiet time never misses or shifts a slip. The result is what stepping through every
    millisecond would give, for the towers and pens too.
-3. Each block's final offset is the exact sum of its movements in the catalog, as printed.
+3. Each slip has one entry in the catalog, in order, with its own time, crank position and first
+   block. Each block's final offset is the exact sum of its movements in the catalog, as printed.
 4. The crank goes exactly as far as the script says, however slowly it turns.
-5. Nothing shakes unless a block has slipped, and everything comes to rest after the crank stops.
+5. Nothing shakes unless its own block has slipped, and everything comes to rest after the crank
+   stops.
 6. A script is run as written, or refused with the line at fault. No number is silently changed.
 
 ## Other rules
 - After the script ends, the crank stays put until everything is at rest, so the last slip is whole.
+- A script with no `crank` or `wait` takes no time.
 - A year is 365 days. A stroke that's given by its speed has its time rounded up to a millisecond.
 - An amount that's finer than 1 µm, 1 ms, 1 g, 1 µN, 1 N/m or 1% is refused, and not rounded.
 - If several blocks break loose in the same millisecond, the slip is "from" the lowest numbered.

@@ -71,22 +71,44 @@ Time goes by the shaking, and not by the years. Ten thousand years of examples/a
 
 ## What's proved
 
-- A stuck block stays exactly as it is unless its load exceeds its grip, and then it breaks loose in
-  that same millisecond. That includes the blocks far from a slip, which the program doesn't visit.
-- Every block holds in every millisecond that's skipped, so no slip is skipped over. A slip is dated
-  from the first millisecond in which a block doesn't hold.
-- Each block's final offset is the exact sum of its movements in the catalog. Printing those numbers
-  is only tested.
-- Each stroke of the crank ends at the right place and time, however much of it was skipped. Reading
-  the strokes from the script is only tested.
-- A tower or a seismograph that's at rest stays so while its block is stuck.
+These hold for any exhibit whose run ends without a panic. "Stepping" means visiting every block in
+every millisecond, and skipping nothing. [src/stepping.stet](src/stepping.stet) defines it, and the
+claims on `run` in [src/machine.stet](src/machine.stet) compare the program with it.
+
+- **Grips.** A stuck block stays exactly as it is unless its load exceeds its grip, and then it breaks
+  loose in that same millisecond. That includes the blocks far from a slip, which the program doesn't
+  visit.
+- **Skipping.** The final offsets, the towers, their falls and the ink on the drum are just what
+  stepping gives. The run stops for a flung block only if stepping would.
+- **The catalog** has one entry for each slip that stepping gives, in order, and no others. Each has
+  that slip's first millisecond, crank position, first block, length and movements. A new entry leaves
+  the earlier ones as they were.
+- **Offsets.** Each block's final offset is the exact sum of its movements in the catalog.
+- **The crank** moves steadily through each stroke, and ends it at the right place and time, however
+  much of it was skipped.
+- **Towers.** Each tower and seismograph is shaken by its own block and no other. One that's at rest
+  stays so while that block is stuck. A tower falls in the millisecond in which it sways past its
+  limit, and each fall is recorded. If nothing slips, no pen draws.
+- **The end.** The run ends in the first millisecond, from the script's end on, in which everything
+  is at rest. No slip would have come after that.
+- **Scripts.** One that's accepted has every tower, pen and trench on a block of the row.
+
+The proofs stop in three places. They begin with the settings and strokes as they were read, and not
+with the script's text. They end with the numbers and the ink, and not with what's printed. And
+stepping uses the program's own arithmetic for one millisecond of a sliding block, a pendulum and the
+drum, so a mistake there would be in both.
 
 ## What's only tested
 
-- The whole outcome, with each slip's movements, the towers and the pen traces, equals that of a plain
-  model which steps every block through every millisecond.
-- A sliding block and a swaying tower agree with the textbook's formulas.
-- Everything comes to rest after the crank stops.
-- The script reader, its messages and the pictures.
+- That arithmetic, including which pen draws which sway and when the drum turns. The whole outcome is
+  compared with that of a separately written model, on short scripts for up to 7 blocks, drawn from
+  the whole range of every setting. A sliding block and a swaying tower also agree with the
+  textbook's formulas.
+- Everything comes to rest after the crank stops, so that the run does end.
+- Reading a script. Drawn exhibits are written out as scripts and read back, and a mistake is blamed
+  on its own line.
+- Printing. The printed catalog is read back and compared with the outcome, and its movements are
+  added up. The pictures are compared with examples.
 
-Arithmetic is checked for overflow as the program runs, wherever that isn't ruled out when it's built.
+Arithmetic is checked for overflow as the program runs, and indexes for their range, wherever that
+isn't ruled out when it's built. If such a check failed, the program would panic and exit with 101.
