@@ -49,6 +49,25 @@ test "a tower's fall is listed under the slip that caused it" with scenarios {
   })
 }
 
+// The blocks aren't linked. The mast is still swinging from slip 1 when the other block goes.
+test "a slip on another block isn't blamed for a tower's fall" with scenarios {
+  input = """
+    blocks 2 link 0N/m
+    block 2 grip 4.011N
+    tower Mast on 1 period 0.8s damping 2%
+    crank 70mm over 2min
+    """
+  with_tool(() => {
+    expect run_command("--only catalog", input: input).stdout.lines()[3..8] == [
+      "Slip 1 at 00:01:54.287, crank 66.667 mm, from block 1, for 0.288 s",
+      "   [1]   40.168",
+      "   Mast fell, 0.480 s after the slip began",
+      "Slip 2 at 00:01:54.602, crank 66.851 mm, from block 2, for 0.288 s",
+      "   [2]   40.279",
+    ]
+  })
+}
+
 // Adds up the printed movements of each block, in micrometres.
 fn printed_totals(text: Str) -> Map<Text, Int> {
   var totals = Map<Text, Int>()
