@@ -11,17 +11,16 @@ pub fn print<E>(exhibit: Exhibit, outcome: Outcome, print_line: fn(Str) fails E)
   print_line("Movements are in mm, and [3] is block 3.")
   print_line("")
   if outcome.slips.is_empty() { print_line("Nothing slipped.") }
-  var falls = outcome.falls[..]
+  falls = outcome.falls.group_by(fall => fall.slip)
   for index, slip in outcome.slips {
     print_line(heading(index + 1, slip))
     print_movements(slip.movements, print_line)
 
     // A tower may fall after the slip has ended, while it's still swaying.
-    next_onset = outcome.slips.get(index + 1)?.onset.tick else Int.max_value()
-    while falls.first() is some(fall) and fall.tick < next_onset {
+    felled = falls.get(index + 1) else continue
+    for fall in felled {
       delay = thousandths(fall.tick - slip.onset.tick)
       print_line("   {exhibit.towers[fall.tower].name} fell, {delay} s after the slip began")
-      falls = falls[1..]
     }
   }
 

@@ -51,7 +51,7 @@ fn read_back(lines: [Text], names: [Text]) -> Outcome {
       [name, "fell,", delay, "s", "after", "the", "slip", "began"] => {
         tower = names.find_where(known => known == name) else panic("there's no {name}")
         began = outcome.slips[outcome.slips.size - 1].onset.tick
-        outcome.falls.push(Fall { tower, tick: began + number(delay) })
+        outcome.falls.push(Fall { tower, tick: began + number(delay), slip: outcome.slips.size })
       }
       ["Final", "offsets", "at", time, "crank", crank, "mm"] => {
         outcome.ticks = tick(time)
@@ -75,6 +75,7 @@ fn read_back(lines: [Text], names: [Text]) -> Outcome {
     }
   }
 
+  outcome.falls.sort_by(fall => (fall.tick, fall.tower))
   outcome
 }
 
@@ -93,7 +94,10 @@ test "a fall in the very tick that a slip begins is listed under that slip" {
     movements: [],
   })
 
-  falls: List<Fall> = [Fall { tower: 1, tick: 1999 }, Fall { tower: 0, tick: 2000 }]
+  falls: List<Fall> = [
+    Fall { tower: 1, tick: 1999, slip: 1 },
+    Fall { tower: 0, tick: 2000, slip: 2 },
+  ]
   outcome = Outcome { slips, falls, offsets: [0], crank: 0, ticks: 3000 }
   expect printed(Exhibit { blocks: [block.Settings {}], towers }, outcome)[3..7] == [
     "Slip 1 at 00:00:01.000, crank 0.000 mm, from block 1, for 0.001 s",

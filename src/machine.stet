@@ -9,7 +9,7 @@ import ./row { Row, all_hold }
 import ./shaking { Fall, Shaking }
 import ./stepping {
   blocks_at, crank_at, has_stayed, is_at_rest, is_scripted, is_slipping_at, is_true_entry,
-  is_true_onset, is_wrecked_at, onset_ticks, place_after, shaking_at, time_after,
+  is_true_onset, is_truly_blamed, is_wrecked_at, onset_ticks, place_after, shaking_at, time_after,
 }
 import ./tower { Tower }
 import ./units { Position }
@@ -66,6 +66,11 @@ pub fn run(exhibit: Exhibit) -> Outcome {
         result.towers[i].widest_sway == tower.widest_sway
           and result.towers[i].is_standing == tower.is_standing
       }
+  }
+
+  // No slip is blamed for a fall unless it's the last to have shaken that tower.
+  claim if succeeds {
+    every fall in result.falls { is_truly_blamed(exhibit, fall) }
   }
 
   // The run fails if stepping would wreck a block, and only then.

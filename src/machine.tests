@@ -195,6 +195,45 @@ test "a slip fells the tower that's in tune with it, and only shakes those on it
   expect outcome.towers[1].widest_sway > 0 and outcome.towers[2].widest_sway == 0
 }
 
+// Loose links and a brisk crank, so that a tower is often still swinging when another block slips.
+// The strokes are short, so some towers are rebuilt in the middle of a slip.
+fn busy_exhibit(seed: u32) -> Exhibit {
+  var rng = random.new(seed), actions = List<Action>()
+  blocks = List.filled_by(4, _ => Settings {
+    link: between(edit rng, 0, 20),
+    grip: between(edit rng, 2 * newton, 5 * newton),
+  })
+
+  towers = List.filled_by(8, i => Design {
+    name: "T{i}",
+    block: i % blocks.size,
+    period: between(edit rng, 300, 1200),
+    damping: between(edit rng, 5, 10),
+    limit: between(edit rng, 10 * millimetre, 40 * millimetre),
+  })
+
+  for i in 1..=8 {
+    actions.extend([:turn(i * 25 * millimetre, second), :rebuild])
+  }
+
+  Exhibit { blocks, towers, actions }
+}
+
+test "a fall is blamed on the last slip to have shaken its tower" (seed: u32) {
+  exhibit = busy_exhibit(seed)
+  expect run(exhibit).falls == model.run(exhibit).falls
+}
+
+test "the busy exhibits have falls that come after a later slip has begun" {
+  outcomes = List.filled_by(30, seed => model.run(busy_exhibit(u32(seed))))
+  overtaken = outcomes.count(
+    outcome => outcome.falls.any(
+      fall => outcome.slips.get(fall.slip) is some(next) and next.onset.tick <= fall.tick
+    )
+  )
+  expect overtaken > 5
+}
+
 test "the drum stands still through the quiet, however long that is" {
   papers = [1000 * second, 1000 * year].map(quiet => {
     actions: List<Action> = [:turn(40_000, year), :turn(40_001, 1), :turn(40_001, quiet)]

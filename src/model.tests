@@ -34,8 +34,9 @@ type Model {
   exhibit: Exhibit,
   offsets: List<Position>,
   momenta: List<Int>,
-  slid: List<i128>,  // since the block broke loose, in 2^-36 µm
-  moved: List<Int>,  // in the current slip
+  slid: List<i128>,       // since the block broke loose, in 2^-36 µm
+  moved: List<Int>,       // in the current slip
+  last_slips: List<Int>,  // the number of the latest that each block has slid in
   weights: List<Weight>,
   towers: List<TowerReport>,
   falls: List<Fall> = [],
@@ -110,7 +111,7 @@ fn Model.shake(edit self, is_slipping: Bool) {
     @towers[i].widest_sway = max(@towers[i].widest_sway, sway)
     if sway > design.limit {
       @towers[i].is_standing = false
-      @falls.push(Fall { tower: i, tick: @now })
+      @falls.push(Fall { tower: i, tick: @now, slip: @last_slips[design.block] })
     }
   }
 
@@ -146,6 +147,7 @@ fn Model.tick(edit self) {
     }
 
     @slide(i, load)
+    @last_slips[i] = @slips.size + 1
   }
 
   @shake(is_moving)
@@ -166,6 +168,7 @@ pub fn run(exhibit: Exhibit) -> Outcome {
     momenta: zeros,
     slid: List.filled(zeros.size, i128(0)),
     moved: zeros,
+    last_slips: zeros,
     seismographs: exhibit.pens.map(_ => Weight { period: 200, damping: 7 }),
     paper: Paper { traces: List.filled(exhibit.pens.size + exhibit.towers.size, List<Ink>()) },
     weights: exhibit.towers.map(tower => Weight { period: tower.period, damping: tower.damping }),

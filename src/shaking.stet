@@ -11,13 +11,15 @@ const seismograph_damping = 7
 
 type Seismograph { block: Size, pendulum: Pendulum }
 
-pub data Fall { tower: Size, tick: Int }
+// `slip` is the number of the slip that felled it, counting from 1.
+pub data Fall { tower: Size, tick: Int, slip: Int }
 
 // The drum has a pen for each seismograph, and then one for each tower.
 pub type Shaking {
   seismographs: List<Seismograph>,
   pub readonly towers: List<Tower>,
   pub readonly falls: List<Fall> = [],
+  pub readonly slip_count: Int = 0,  // how many have begun
   drum: Drum,
 }
 
@@ -26,7 +28,7 @@ pub fn Shaking.new(exhibit: Exhibit) -> Shaking {
     and every i, tower in result.towers { tower == Tower.new(exhibit.towers[i]) }
   claim result.seismographs.size == exhibit.pens.size
     and every i, seismograph in result.seismographs { seismograph.block == exhibit.pens[i] }
-  claim result.is_still() and result.falls.is_empty()
+  claim result.is_still() and result.falls.is_empty() and result.slip_count == 0
 
   pendulum = Pendulum.new(seismograph_period, seismograph_damping)
   Shaking {
@@ -42,8 +44,9 @@ pub fn Shaking.is_still(self) -> Bool {
 }
 
 pub fn Shaking.mark_slip(edit self) {
-  claim self == Shaking { ..old self, drum: @drum }
+  claim self == Shaking { ..old self, slip_count: old @slip_count + 1, drum: @drum }
 
+  @slip_count += 1
   @drum.mark_slip()
 }
 
@@ -56,9 +59,10 @@ pub spec fn are_stuck(blocks: [Block]) -> Bool {
 spec fn Shaking.becomes(self, after: Shaking, blocks: [Block], now: Int) -> Bool {
   after.seismographs.size == @seismographs.size
     and after.towers.size == @towers.size
+    and after.slip_count == @slip_count
     and (every i, before in @seismographs { before.becomes(after.seismographs[i], blocks) })
     and (every i, before in @towers { rides(before, after.towers[i], blocks) })
-    and after.falls == @falls + new_falls(@towers, after.towers, @towers.size, now)
+    and after.falls == @falls + new_falls(@towers, after.towers, @towers.size, now, @slip_count)
 }
 
 spec fn Seismograph.becomes(self, after: Seismograph, blocks: [Block]) -> Bool {
@@ -72,7 +76,7 @@ spec fn rides(before: Tower, after: Tower, blocks: [Block]) -> Bool {
 }
 
 // A fall for each of the first `count` towers that was standing, and now isn't.
-spec fn new_falls(before: [Tower], after: [Tower], count: Size, now: Int) -> [Fall] {
+spec fn new_falls(before: [Tower], after: [Tower], count: Size, now: Int, slip: Int) -> [Fall] {
   claim every fall in result {
     before.get(fall.tower)?.is_standing == true and after.get(fall.tower)?.is_standing == false
   }
@@ -80,7 +84,8 @@ spec fn new_falls(before: [Tower], after: [Tower], count: Size, now: Int) -> [Fa
   if count == 0 or count > before.size or count > after.size { return [] }
   i = count - 1
   has_fallen = before[i].is_standing and not after[i].is_standing
-  new_falls(before, after, i, now) + if has_fallen { [Fall { tower: i, tick: now }] } else { [] }
+  new_falls(before, after, i, now, slip)
+    + if has_fallen { [Fall { tower: i, tick: now, slip }] } else { [] }
 }
 
 // Runs the tick whose number is `now`, after the blocks have run it. The drum only turns while
@@ -108,10 +113,13 @@ fn Shaking.shake(edit self, blocks: [Block], now: Int) {
   }
 
   for i, edit tower in @towers {
-    invariant @falls == old @falls + new_falls(old @towers, @towers, i, now)
+    invariant @falls == old @falls + new_falls(old @towers, @towers, i, now, @slip_count)
 
     if not tower.is_standing { continue }  // Its pen is lifted.
-    if tower.tick(blocks[tower.design.block]) { @falls.push(Fall { tower: i, tick: now }) }
+    if tower.tick(blocks[tower.design.block]) {
+      @falls.push(Fall { tower: i, tick: now, slip: @slip_count })
+    }
+
     @drum.draw(@seismographs.size + i, tower.sway())
   }
 
@@ -152,7 +160,7 @@ pub fn Shaking.ring_down(edit self, blocks: [Block], now: Int, ticks: Int) -> In
 
 pub fn Shaking.rebuild(edit self, blocks: [Block]) {
   claim @seismographs == old @seismographs and @falls == old @falls and @drum == old @drum
-  claim @towers.size == old @towers.size
+  claim @towers.size == old @towers.size and @slip_count == old @slip_count
   claim every i, before in old @towers {
     blocks.get(before.design.block) is some(ground) and @towers[i] == before.rebuilt(ground)
   }

@@ -10,7 +10,7 @@ import ./catalog { Onset, Slip, end_of, is_tidy, moved }
 import ./crank { Stroke, position_at }
 import ./exhibit { Action, Exhibit }
 import ./row { all_hold, holds, stepped, wrecks }
-import ./shaking { Shaking, are_stuck, rung }
+import ./shaking { Fall, Shaking, are_stuck, rung }
 import ./tower { Tower }
 import ./units { Position }
 
@@ -96,6 +96,22 @@ pub spec fn is_true_entry(exhibit: Exhibit, slip: Slip) -> Bool {
     and every i in 0..after.size {
       moved(slip.movements, i) == after[i].offset - before[i].offset
     }
+}
+
+// The number of the latest slip in which a block has slid by that tick, or 0 if there's none.
+pub spec fn last_slip_of(exhibit: Exhibit, block: Int, tick: Int) -> Int {
+  if tick <= 0 { return 0 }
+  if blocks_at(exhibit, tick).get(block) is some(ground) and not ground.is_stuck() {
+    return onset_ticks(exhibit, tick).size
+  }
+
+  last_slip_of(exhibit, block, tick - 1)
+}
+
+// Whether a fall names the slip that last shook its own tower, whatever has slipped elsewhere.
+pub spec fn is_truly_blamed(exhibit: Exhibit, fall: Fall) -> Bool {
+  exhibit.towers.get(fall.tower) is some(design)
+    and fall.slip == last_slip_of(exhibit, design.block, fall.tick)
 }
 
 // The towers, the seismographs and the drum as a tick leaves them, once the script's first `begun`
