@@ -30,8 +30,8 @@ SPEC.md is a brief, so these were decided here. The owner may want them otherwis
 - A tower's name is one word, and no two towers share one.
 - A sway of under 0.1 mm stops dead once its block is stuck. A seismograph has a period of 0.2 s and
   7% damping.
-- A fallen tower's pen is lifted until it's rebuilt. Its fall is listed under the latest slip to have
-  begun, and its widest sway is counted only up to the fall.
+- A fallen tower's pen is lifted until it's rebuilt. Its fall is listed under the latest slip in
+  which its own block had slid, and its widest sway is counted only up to the fall.
 - The run stops, and prints no record, if a block leaves the track or its momentum passes 10,000 N s.
 - In the layers, a backward slip wears away what earlier ones laid, and a movement of less than a row
   may not show. If some block has more than 12 slips, they're all grouped into at most 8 layers. A

@@ -153,6 +153,7 @@ pub fn run(exhibit: Exhibit) -> Outcome {
       stepping.towers_wait(exhibit, machine.begun, machine.now, i)
     }
 
+    stepping.falls_are_blamed(exhibit, machine.begun, machine.now)
     if machine.catalog.slips.is_empty() {
       stepping.nothing_shakes_first(exhibit, machine.begun, machine.now)
     }

@@ -61,8 +61,8 @@ spec fn Shaking.becomes(self, after: Shaking, blocks: [Block], now: Int) -> Bool
     and after.towers.size == @towers.size
     and after.slip_count == @slip_count
     and (every i, before in @seismographs { before.becomes(after.seismographs[i], blocks) })
-    and (every i, before in @towers { rides(before, after.towers[i], blocks) })
-    and after.falls == @falls + new_falls(@towers, after.towers, @towers.size, now, @slip_count)
+    and (every i, before in @towers { rides(before, after.towers[i], blocks, @slip_count) })
+    and after.falls == @falls + new_falls(@towers, after.towers, @towers.size, now)
 }
 
 spec fn Seismograph.becomes(self, after: Seismograph, blocks: [Block]) -> Bool {
@@ -70,22 +70,25 @@ spec fn Seismograph.becomes(self, after: Seismograph, blocks: [Block]) -> Bool {
   after.block == @block and @pendulum.ticked(ground) == after.pendulum
 }
 
-spec fn rides(before: Tower, after: Tower, blocks: [Block]) -> Bool {
+spec fn rides(before: Tower, after: Tower, blocks: [Block], slip: Int) -> Bool {
   ground = blocks.get(before.design.block) else return after == before
-  before.becomes(after, ground)
+  before.becomes(after, ground, slip)
 }
 
 // A fall for each of the first `count` towers that was standing, and now isn't.
-spec fn new_falls(before: [Tower], after: [Tower], count: Size, now: Int, slip: Int) -> [Fall] {
+spec fn new_falls(before: [Tower], after: [Tower], count: Size, now: Int) -> [Fall] {
   claim every fall in result {
-    before.get(fall.tower)?.is_standing == true and after.get(fall.tower)?.is_standing == false
+    before.get(fall.tower)?.is_standing == true
+      and after.get(fall.tower)?.is_standing == false
+      and fall.tick == now
+      and after.get(fall.tower)?.last_slip == fall.slip
   }
 
   if count == 0 or count > before.size or count > after.size { return [] }
   i = count - 1
   has_fallen = before[i].is_standing and not after[i].is_standing
-  new_falls(before, after, i, now, slip)
-    + if has_fallen { [Fall { tower: i, tick: now, slip }] } else { [] }
+  fall = Fall { tower: i, tick: now, slip: after[i].last_slip }
+  new_falls(before, after, i, now) + if has_fallen { [fall] } else { [] }
 }
 
 // Runs the tick whose number is `now`, after the blocks have run it. The drum only turns while
@@ -113,14 +116,14 @@ fn Shaking.shake(edit self, blocks: [Block], now: Int) {
   }
 
   for i, edit tower in @towers {
-    invariant @falls == old @falls + new_falls(old @towers, @towers, i, now, @slip_count)
+    invariant @falls == old @falls + new_falls(old @towers, @towers, i, now)
 
-    if not tower.is_standing { continue }  // Its pen is lifted.
-    if tower.tick(blocks[tower.design.block]) {
-      @falls.push(Fall { tower: i, tick: now, slip: @slip_count })
+    is_pen_down = tower.is_standing
+    if tower.tick(blocks[tower.design.block], @slip_count) {
+      @falls.push(Fall { tower: i, tick: now, slip: tower.last_slip })
     }
 
-    @drum.draw(@seismographs.size + i, tower.sway())
+    if is_pen_down { @drum.draw(@seismographs.size + i, tower.sway()) }
   }
 
   @drum.advance()

@@ -18,12 +18,16 @@ pub type Tower {
   pub readonly design: Design,
   pub readonly is_standing: Bool = true,
   pub readonly widest_sway: Int where it >= 0 = 0,
+
+  // The number of the latest slip in which its block has slid, or 0. That's kept up while it's
+  // down, as it may be rebuilt in the middle of a slip.
+  pub readonly last_slip: Int = 0,
   pendulum: Pendulum,
 }
 
 pub fn Tower.new(design: Design) -> Tower {
   claim result.design == design and result.is_standing and result.widest_sway == 0
-  claim result.is_still()
+  claim result.is_still() and result.last_slip == 0
 
   Tower { design, pendulum: Pendulum.new(design.period, design.damping) }
 }
@@ -34,23 +38,26 @@ pub fn Tower.sway(self) -> Int { @pendulum.sway() }
 
 // What a tick on this ground makes of a tower. It falls as soon as it sways past its limit, and
 // then stays as it fell.
-pub spec fn Tower.becomes(self, after: Tower, ground: Block) -> Bool {
-  if not @is_standing { return after == self }
+pub spec fn Tower.becomes(self, after: Tower, ground: Block, slip: Int) -> Bool {
+  last_slip = if ground.is_stuck() { @last_slip } else { slip }
+  if not @is_standing { return after == Tower { ..self, last_slip } }
   sway = after.pendulum.sway().abs()
   after.design == @design
+    and after.last_slip == last_slip
     and @pendulum.ticked(ground) == after.pendulum
     and after.widest_sway == max(@widest_sway, sway)
     and after.is_standing == (sway <= @design.limit)
 }
 
-// Returns whether it fell in this tick.
-pub inline fn Tower.tick(edit self, ground: Block) -> Bool {
+// `slip` is the number of the latest one to have begun. Returns whether it fell in this tick.
+pub inline fn Tower.tick(edit self, ground: Block, slip: Int) -> Bool {
   // No tower sways or falls unless its block slips.
   claim if (old self).is_still() and ground.is_stuck() { not result and self == old self }
 
-  claim (old self).becomes(self, ground)
+  claim (old self).becomes(self, ground, slip)
   claim result == (old @is_standing and not @is_standing)
 
+  if not ground.is_stuck() { @last_slip = slip }
   if not @is_standing { return false }
   @pendulum.tick(ground)
   sway = @sway().abs()
@@ -62,6 +69,7 @@ pub inline fn Tower.tick(edit self, ground: Block) -> Bool {
 // Stands it up again, if it has fallen.
 pub fn Tower.rebuild(edit self, ground: Block) {
   claim @is_standing and @design == old @design and @widest_sway == old @widest_sway
+  claim @last_slip == old @last_slip
   claim if old @is_standing { self == old self } else { @sway() == 0 }
   claim if not old @is_standing and ground.is_stuck() { @is_still() }
 

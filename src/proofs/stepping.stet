@@ -100,3 +100,25 @@ pub proof fn stays_still(start: Shaking, blocks: [Block], now: Int, used: Int, c
 
   if used < count { stays_still(start, blocks, now, used, count - 1) }
 }
+
+// Each tower knows the latest slip of its own block, and so each fall names that one.
+pub proof fn falls_are_blamed(exhibit: Exhibit, begun: Int, tick: Int) {
+  require 0 <= begun <= exhibit.actions.size, tick >= 0, Shaking.new(exhibit) returns _
+  require exhibit.is_placed()
+  decreases (begun, tick)
+  claim if shaking_at(exhibit, begun, tick) is some(shaking) {
+    shaking.slip_count == onset_ticks(exhibit, tick).size
+      and shaking.towers.size == exhibit.towers.size
+      and (every i, tower in shaking.towers {
+        tower.design == exhibit.towers[i]
+          and tower.last_slip == last_slip_of(exhibit, tower.design.block, tick)
+      })
+      and every fall in shaking.falls { is_truly_blamed(exhibit, fall) }
+  }
+
+  if tick > time_after(exhibit.actions, begun - 1) {
+    falls_are_blamed(exhibit, begun, tick - 1)
+  } else if begun > 0 {
+    falls_are_blamed(exhibit, begun - 1, tick)
+  }
+}
