@@ -39,6 +39,15 @@ test "a layer doesn't have the texture of the one under it" {
   expect column[11]?.texture != column[12]?.texture
 }
 
+test "nor does it when a backward slip has bared an older one" {
+  var table: List<List<Int>> = [[12, 0], [6, 0], [-6, 0]]
+  table.grow_by(textures.size - 3, [0, 1])
+  table.push([12, 0])
+  column = paint(slips_of(table), 1, [24, 5], Scale { bottom: 0, top: 24 })[0]
+  expect numbers([column]) == ["111111111111999999999999"]
+  expect column[11]?.texture != column[12]?.texture
+}
+
 test "many slips share a few layers" {
   slips = slips_of(List.filled(24, [1]))
   expect slips_per_layer(slips[..12], 1) == 1 and slips_per_layer(slips, 1) == 3
