@@ -1,3 +1,4 @@
+import random
 import ./catalog { Movement, Onset }
 
 // Makes a slip from each list of distances, which has one for every block.
@@ -46,6 +47,26 @@ test "nor does it when a backward slip has bared an older one" {
   column = paint(slips_of(table), 1, [24, 5], Scale { bottom: 0, top: 24 })[0]
   expect numbers([column]) == ["111111111111999999999999"]
   expect column[11]?.texture != column[12]?.texture
+}
+
+// A slip lies on one layer in each column. So with fewer columns than textures, one is always free.
+test "layers that touch can be told apart, whichever way the slips went" (seed: u32) {
+  var rng = random.new(seed)
+  block_count = 1 + rng.below(textures.size - 1)
+  table = List.filled_by(1 + rng.below(40), _ => List.filled_by(block_count, _ => {
+    if rng.below(3) == 0 { rng.below(13) - 6 } else { 0 }
+  }))
+
+  slips = slips_of(table)
+  offsets = List.filled_by(block_count, block => Position(table.sum(row => row[block])))
+  per_layer = slips_per_layer(slips, block_count)
+  for column in paint(slips, per_layer, offsets, Scale { bottom: -12, top: 12 }) {
+    for row in 1..rows {
+      if column[row - 1] is some(below) and column[row] is some(above) {
+        expect (below.texture == above.texture) == (below.first_slip == above.first_slip)
+      }
+    }
+  }
 }
 
 test "many slips share a few layers" {
