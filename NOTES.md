@@ -36,3 +36,4 @@ SPEC.md is a brief, so these were decided here. The owner may want them otherwis
 - In the layers, a backward slip wears away what earlier ones laid, and a movement of less than a row
   may not show. If some block has more than 12 slips, they're all grouped into at most 8 layers. A
   trench has at most 8 beds, and a backward slip drops its left side.
+- Layers that touch have different textures, unless one slip lies on all 8 textures at once.

@@ -106,15 +106,15 @@ fn slips_per_layer(slips: [Slip], block_count: Size) -> Int {
 fn paint(slips: [Slip], per_layer: Int, offsets: [Position], scale: Scale) -> List<Column> {
   var columns = List<Column>(), reached = List.filled(offsets.size, 0)
   columns.grow_to(offsets.size, [none; rows])
-  var top_textures = List<Size?>(), texture = textures.size - 1
-  top_textures.grow_to(offsets.size, none)
+  var texture = textures.size - 1
+  start = scale.level(0)
 
   for index, slip in slips {
     if index % per_layer == 0 {
-      texture = next_texture(
-        texture,
-        choice => slip.movements.any(movement => top_textures[movement.block] == choice),
-      )
+      texture = next_texture(texture, choice => slip.movements.any(movement => {
+        level = scale.level(reached[movement.block])
+        outermost(columns[movement.block], start, level)?.texture == choice
+      }))
     }
 
     layer = Layer { first_slip: index - index % per_layer + 1, texture }
@@ -123,11 +123,9 @@ fn paint(slips: [Slip], per_layer: Int, offsets: [Position], scale: Scale) -> Li
       reached[movement.block] += movement.distance
       to = scale.level(reached[movement.block])
       columns[movement.block][min(from, to)..max(from, to)].fill(layer)
-      if from != to { top_textures[movement.block] = texture }
     }
   }
 
-  start = scale.level(0)
   for block, edit column in columns {
     end = scale.level(offsets[block])
     column[..min(start, end)].fill(none)
@@ -135,6 +133,11 @@ fn paint(slips: [Slip], per_layer: Int, offsets: [Position], scale: Scale) -> Li
   }
 
   columns
+}
+
+// The layer at the far end of a column that runs from `start` to `level`, up or down.
+fn outermost(column: Column, start: Int, level: Int) -> Layer? {
+  if level > start { column[level - 1] } else if level < start { column[level] } else { none }
 }
 
 // Takes the textures in turn, but passes over those that the new layer would lie on, if it can.
