@@ -36,6 +36,10 @@ test "a script saved on Windows reads the same" {
   expect parse("\u{feff}blocks 2\r\nwait 1s\r\n") == parse("blocks 2\nwait 1s")
 }
 
+test "a comment ends at a lone carriage return, as the line does in an editor" {
+  expect parse("blocks 1 # one block\rcrank 100mm over 1s\r").actions == [:turn(100_000, second)]
+}
+
 test "with no pens, the middle block gets one" {
   expect parse("blocks 1").pens == [0] and parse("blocks 5").pens == [2]
 }
