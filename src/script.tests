@@ -149,9 +149,11 @@ fn script_for(exhibit: Exhibit, seed: u32) -> List<Text> {
   lines
 }
 
+const line_endings: List<Text> = ["\n", "\r\n", "\r"]
+
 test "any exhibit that's written as a script reads back the same" (seed: u32) {
   var exhibit = drawn.exhibit(seed)
-  text = script_for(exhibit, seed).join("\n")
+  text = script_for(exhibit, seed).join(each(line_endings))
   if exhibit.pens.is_empty() { exhibit.pens = [(exhibit.blocks.size - 1) / 2] }
   expect parse(text) == exhibit
 }
@@ -160,7 +162,7 @@ test "a stray word is refused, on whichever line it is" (seed: u32, place: u16) 
   var lines = script_for(drawn.exhibit(seed), seed)
   index = Int(place) % lines.size
   lines[index] = "{lines[index].cut('#').0} stray"
-  expect complaint(lines.join("\n")).starts_with("{index + 1}: expected ")
+  expect complaint(lines.join(each(line_endings))).starts_with("{index + 1}: expected ")
 }
 
 type Micrometres = Int where 1 <= it <= 1_000_000
