@@ -26,6 +26,7 @@ SPEC.md is a brief, so these were decided here. The owner may want them otherwis
 - An amount that's finer than 1 µm, 1 ms, 1 g, 1 µN, 1 N/m or 1% is refused, and not rounded.
 - If several blocks break loose in the same millisecond, the slip is "from" the lowest numbered.
 - A slip doesn't list a block that ended where it began.
+- A script's lines may end with LF, CR LF or a lone CR.
 - A later setting replaces an earlier one. The last block's `link` has nothing to pull.
 - A tower's name is one word, and no two towers share one.
 - A sway of under 0.1 mm stops dead once its block is stuck. A seismograph has a period of 0.2 s and

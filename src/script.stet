@@ -18,7 +18,10 @@ pub fn parse(text: Str) -> Exhibit fails Mistake {
   claim if succeeds { time_after(result.actions, result.actions.size) <= max_ticks }
 
   var draft = Draft {}
-  for index, source in text.trim_prefix(byte_order_mark).lines() {
+
+  // A line ends with LF, CR LF or a lone CR, as it does in an editor.
+  plain = text.trim_prefix(byte_order_mark).replace("\r\n", "\n").replace("\r", "\n")
+  for index, source in plain.lines() {
     var line = Line { number: index + 1, words: source.cut('#').0.words().list() }
     if line.next() is some(command) { draft.read(command, edit line) }
   }
