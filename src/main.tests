@@ -163,6 +163,14 @@ test "each way of failing has its message and its exit code" with scenarios {
   })
 }
 
+// An editor that saves in Windows-1252 writes a degree sign as this one byte.
+test "a script that isn't UTF-8 is refused with the line at fault" with scenarios {
+  with_tool(() => {
+    scenarios.write_file("dip", concat(["blocks 1\n# a dip of 45", [u8(0xb0)], "\nwait 1s\n"]))
+    expect run_command("dip") == refusal(1, "line 2: this line isn't UTF-8 text")
+  })
+}
+
 test "a reader that goes away ends the tool with 141" with scenarios {
   with_tool(() => {
     process = start_command("lone")
