@@ -171,6 +171,18 @@ test "a script that isn't UTF-8 is refused with the line at fault" with scenario
   })
 }
 
+type HighByte = u8 where it >= 0x80
+
+test "a stray byte is refused, on whichever line it is" (byte: HighByte, place: u16)
+    with scenarios {
+  at = Int(place) % (talk.size + 1)
+  line = 1 + talk[..at].count("\n")
+  with_tool(() => {
+    scenarios.write_file("damaged", concat([talk[..at], [byte], talk[at..]]))
+    expect run_command("damaged") == refusal(1, "line {line}: this line isn't UTF-8 text")
+  })
+}
+
 test "a reader that goes away ends the tool with 141" with scenarios {
   with_tool(() => {
     process = start_command("lone")
