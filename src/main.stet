@@ -56,8 +56,7 @@ fn main() -> u8 {
     return complain(2, "{e}")
   }
 
-  text = bytes.utf8() else return complain(1, "the script isn't UTF-8 text")
-  exhibit = script.parse(text) catch e { return complain(1, "line {e.line}: {e.message}") }
+  exhibit = script.parse(bytes) catch e { return complain(1, "line {e.line}: {e.message}") }
   outcome = machine.run(exhibit) catch _ {
     return complain(1, "a block was flung off the track, so try a gentler stroke of the crank")
   }

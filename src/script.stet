@@ -13,16 +13,18 @@ const max_blocks = 1_000_000
 
 pub data Mistake { line: Int, message: Text }
 
-pub fn parse(text: Str) -> Exhibit fails Mistake {
+pub fn parse(bytes: [u8]) -> Exhibit fails Mistake {
   claim if succeeds { result.is_placed() and not result.blocks.is_empty() }
   claim if succeeds { time_after(result.actions, result.actions.size) <= max_ticks }
 
   var draft = Draft {}
 
   // A line ends with LF, CR LF or a lone CR, as it does in an editor.
-  plain = text.trim_prefix(byte_order_mark).replace("\r\n", "\n").replace("\r", "\n")
+  plain = (bytes.strip_prefix(byte_order_mark) else bytes).replace("\r\n", "\n").replace("\r", "\n")
   for index, source in plain.lines() {
-    var line = Line { number: index + 1, words: source.cut('#').0.words().list() }
+    number = index + 1
+    text = source.utf8() else fail Mistake { line: number, message: "this line isn't UTF-8 text" }
+    var line = Line { number, words: text.cut('#').0.words().list() }
     if line.next() is some(command) { draft.read(command, edit line) }
   }
 
