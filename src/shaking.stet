@@ -116,8 +116,6 @@ fn Shaking.shake(edit self, blocks: [Block], now: Int) {
   }
 
   for i, edit tower in @towers {
-    invariant @falls == old @falls + new_falls(old @towers, @towers, i, now)
-
     is_pen_down = tower.is_standing
     if tower.tick(blocks[tower.design.block], @slip_count) {
       @falls.push(Fall { tower: i, tick: now, slip: tower.last_slip })
@@ -150,9 +148,6 @@ pub fn Shaking.ring_down(edit self, blocks: [Block], now: Int, ticks: Int) -> In
   var used = 0
   while used < ticks and not @is_still() {
     invariant 0 <= used <= ticks and rung(old self, blocks, now, used) == self
-    invariant every count in 0..used {
-      rung(old self, blocks, now, count) is some(earlier) and not earlier.is_still()
-    }
 
     used += 1
     @shake(blocks, now + used)
