@@ -7,6 +7,12 @@ SPEC.md is a brief, so these were decided here. The owner may want them otherwis
 - **What is one slip?** Here it's an unbroken run of milliseconds in which some block is sliding. Two
   distant patches that slide at the same time are one slip.
 - **Do towers push back?** No. They're too light to move a block.
+- **Should a tower's `limit` go below 0.1 mm?** It may now, but so slight a sway stops dead with its
+  block, and can be reported at half its size. Such limits could be refused instead.
+- **How long a row is needed?** Every slip looks at the whole row, so a rough row's time grows with the
+  square of its length: 0.2 s for 1,000 blocks and 11 s for 8,000. Far longer ones need a new design.
+- **Should a run that flings a block print what it had recorded?** It prints nothing now, and advises a
+  gentler stroke even when a slow one has just carried a block past the end of the track.
 
 ## Rules that must always hold
 1. A stuck block moves only when its load exceeds its grip, and then it always breaks loose.
@@ -15,8 +21,8 @@ SPEC.md is a brief, so these were decided here. The owner may want them otherwis
 3. Each slip has one entry in the catalog, in order, with its own time, crank position and first
    block. Each block's final offset is the exact sum of its movements in the catalog, as printed.
 4. The crank goes exactly as far as the script says, however slowly it turns.
-5. Nothing shakes unless its own block has slipped, and everything comes to rest after the crank
-   stops.
+5. Nothing shakes unless its own block has slipped, and no slip elsewhere is blamed for a tower's
+   fall. Everything comes to rest after the crank stops.
 6. A script is run as written, or refused with the line at fault. No number is silently changed.
 
 ## Other rules

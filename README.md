@@ -13,7 +13,8 @@ So the crank can turn at a hand's pace, or at the Alpine Fault's 27 mm a year.
 It prints three parts, and `--only` chooses one. The terminal's font needs Braille characters.
 [test/expected/talk.txt](test/expected/talk.txt) is a whole record.
 
-**traces** is the drum's paper, with the start of each slip numbered along the top.
+**traces** is the drum's paper, with the start of each slip marked along the top, and numbered where
+there's room.
 
     ───────────────────┬16───┬17────────────┬─┬19───────────────────
                                                 ⢀⡤⡀ ⣀⡀
@@ -64,10 +65,12 @@ A script sets the exhibit up, beginning with `blocks`, and then works the crank.
 | `limit` | 30mm | 1um to 1m | It falls if it sways further than this |
 
 The units are `um mm cm m km`, `ms s min h d y`, `g kg`, `mN N`, `N/m` and `%`. A row can have a
-million blocks, the track runs 1000 km each way, and a script can last 100 million years.
+million blocks, the track runs 1000 km each way, and a script can last 100 million years. A sway of
+under 0.1 mm stops dead with its block, so a `limit` below that may not fell a tower when it should.
 
 Time goes by the shaking, and not by the years. Ten thousand years of examples/alpine.quake, which is
-115,000 slips, took 3 seconds. A rough row of 10,000 blocks took 26 seconds for 36,000 slips.
+115,000 slips, took 3 seconds. A rough row of 10,000 blocks took 26 seconds for 36,000 slips. A rough
+row that's twice as long takes four or five times as long.
 
 ## What's proved
 
@@ -88,7 +91,8 @@ claims on `run` in [src/machine.stet](src/machine.stet) compare the program with
   much of it was skipped.
 - **Towers.** Each tower and seismograph is shaken by its own block and no other. One that's at rest
   stays so while that block is stuck. A tower falls in the millisecond in which it sways past its
-  limit, and each fall is recorded. If nothing slips, no pen draws.
+  limit. Each fall is recorded, and blamed on the last slip in which that tower's own block slid. If
+  nothing slips, no pen draws.
 - **The end.** The run ends in the first millisecond, from the script's end on, in which everything
   is at rest. No slip would have come after that.
 - **Scripts.** One that's accepted has every tower, pen and trench on a block of the row.
@@ -106,9 +110,9 @@ drum, so a mistake there would be in both.
   textbook's formulas.
 - Everything comes to rest after the crank stops, so that the run does end.
 - Reading a script. Drawn exhibits are written out as scripts and read back, and a mistake is blamed
-  on its own line.
+  on its own line, with any kind of line ending.
 - Printing. The printed catalog is read back and compared with the outcome, and its movements are
-  added up. The pictures are compared with examples.
+  added up. The pictures are compared with examples, and layers that touch are checked to differ.
 
 Arithmetic is checked for overflow as the program runs, and indexes for their range, wherever that
 isn't ruled out when it's built. If such a check failed, the program would panic and exit with 101.
