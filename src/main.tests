@@ -163,6 +163,29 @@ test "each way of failing has its message and its exit code" with scenarios {
   })
 }
 
+const too_fast = "a block slid too fast for the machine to follow"
+const off_track = "a block ran off the end of the track, which runs 1000km each way"
+
+test "a flung block is reported with its reason, and the line of the last crank" with scenarios {
+  (input, message) = each(
+    ("blocks 1 mass 100g spring 10000N/m\ncrank 500m over 1ms\n", "line 2: {too_fast}"),
+    (
+      "blocks 1 mass 100g spring 1N/m grip 700N sliding 10%\ncrank 1000km over 100000000y\n",
+      "line 2: {off_track}",
+    ),
+    (
+      "blocks 1 mass 10kg spring 10000N/m\nwait 1s\n\ncrank 50m over 1ms\nwait 1s\n"
+        + "crank 1mm over 1s\n",
+      "line 4: {too_fast}",
+    ),
+    (
+      "blocks 1 mass 10kg spring 10000N/m\ncrank -50m over 1ms\ncrank 1mm over 1ms\nrebuild\n",
+      "line 3: {too_fast}",
+    ),
+  )
+  with_tool(() => { expect run_command("", input: input) == refusal(1, message) })
+}
+
 // An editor that saves in Windows-1252 writes a degree sign as this one byte.
 test "a script that isn't UTF-8 is refused with the line at fault" with scenarios {
   with_tool(() => {
