@@ -42,6 +42,7 @@ pub data Settings {
 
 // A block ran off the end of the track, or went faster than the arithmetic can follow.
 pub data Wrecked {}
+pub type Wreck = too_fast | off_track
 
 pub type Block {
   pub readonly spring: Stiffness,

@@ -4,6 +4,7 @@ import ./drawn
 import ./exhibit { Action }
 import ./model
 import ./script
+import ./stop { Stop }
 import ./tower { Design }
 import ./units { metre, millimetre, second, year }
 
@@ -90,7 +91,7 @@ test "a run is wrecked where stepping through every tick would be" {
     ],
   }
 
-  expect model.run(exhibit) fails Wrecked {}
+  expect model.run(exhibit) fails Stop { reason: :wrecked(:too_fast), .. }
   expect run(exhibit) fails Wrecked {}
 }
 

@@ -1,6 +1,10 @@
 // These tests run the real main on a simulated machine.
+import random
 import server/scenarios { CommandResult, run_command, start_command }
 import ./drawn
+import ./model
+import ./stop { Stop }
+import ./quantity
 
 const lone_block = "blocks 1 spring 100N/m grip 4N sliding 75%\ncrank 70mm at 1mm/y\n"
 
@@ -184,6 +188,78 @@ test "a flung block is reported with its reason, and the line of the last crank"
     ),
   )
   with_tool(() => { expect run_command("", input: input) == refusal(1, message) })
+}
+
+// Lines that take so little time that a block can be flung during any of them, or after them all.
+fn brief_lines(edit rng: random.Rng, longest: Int) -> List<Text> {
+  List.filled_by(rng.below(6), _ => match rng.below(6) {
+    0 => "rebuild"
+    1 => "# a comment"
+    2 | 3 => "wait {1 + rng.below(longest)}ms"
+    else => "crank -{1 + rng.below(9)}mm over {1 + rng.below(longest)}ms"
+  })
+}
+
+// A script that jerks a stiff block, or races a loose one to the end of the track.
+fn reckless_script(seed: u32) -> List<Text> {
+  var rng = random.new(seed)
+  sign = if rng.below(2) == 0 { "" } else { "-" }
+  (row, stroke, longest) = if rng.below(2) == 0 {
+    ("mass 10kg spring 10000N/m", "{sign}{50 + rng.below(900)}m over {1 + rng.below(9)}ms", 5)
+  } else {
+    ("mass 100g spring 1N/m grip 700N", "{sign}999999m over {21 + rng.below(3)}s", 40)
+  }
+
+  var lines: List<Text> = ["blocks {1 + rng.below(2)} {row}"]
+  lines.append(brief_lines(edit rng, longest))
+  lines.push("crank {stroke}")
+  lines + brief_lines(edit rng, longest)
+}
+
+// A line that takes time ends with it.
+fn ticks_of(line: Str) -> Int {
+  quantity.parse(:time, line.cut_last(' ').1 else "") catch _ { 0 }
+}
+
+// The number of the last line with a `crank` that has begun by that tick.
+fn crank_line(lines: [Text], tick: Int) -> Int {
+  var elapsed = 0, found = 0
+  for i, line in lines {
+    if elapsed >= tick { break }
+    if line.starts_with("crank") { found = i + 1 }
+    elapsed += ticks_of(line)
+  }
+
+  found
+}
+
+fn stepped_stop(lines: [Text]) -> Stop {
+  exhibit = script.parse(lines.join("\n")) catch e { panic("{e.message}") }
+  _ = model.run(exhibit) catch stop { return stop }
+  panic("the script has to be stopped")
+}
+
+test "any stopped run gives the reason and the line that stepping does" (seed: u32) with scenarios {
+  lines = reckless_script(seed)
+  stop = stepped_stop(lines)
+  reason = match stop.reason {
+    :wrecked(:too_fast) => too_fast
+    :wrecked(:off_track) => off_track
+  }
+
+  expected = refusal(1, "line {crank_line(lines, stop.tick)}: {reason}")
+  with_tool(() => { expect run_command("", input: lines.join("\n")) == expected })
+}
+
+test "the reckless scripts are stopped for each reason, both before and after their ends" {
+  var kinds = Set<Text>()
+  for seed in 0..20 {
+    lines = reckless_script(u32(seed))
+    stop = stepped_stop(lines)
+    kinds.add("{stop.reason} {stop.tick > lines.sum(line => ticks_of(line))}")
+  }
+
+  expect kinds.size == 4
 }
 
 // An editor that saves in Windows-1252 writes a degree sign as this one byte.

@@ -1,11 +1,12 @@
 // A plain version of the machine. It visits every block in every tick, skips nothing, adds up each
 // slip's movements as they happen, and calls none of the real code.
-import ./block { Settings, Wrecked }
+import ./block { Settings }
 import ./catalog { Movement, Onset, Slip }
 import ./drum { Ink, Paper }
 import ./exhibit { Exhibit }
 import ./machine { Outcome, TowerReport }
 import ./shaking { Fall }
+import ./stop { Reason, Stop }
 import ./units { Position }
 
 const unit = 1 << 36
@@ -44,10 +45,13 @@ type Model {
   paper: Paper,
   paper_ticks: Int = 0,
   crank: Int = 0,
+  stroke: Size = 0,
   now: Int = 0,
   onset: Onset? = none,
   slips: List<Slip> = [],
 }
+
+fn Model.stop(self, reason: Reason) -> Stop { Stop { reason, tick: @now, stroke: @stroke } }
 
 fn Model.load(self, i: Int) -> Int {
   blocks = @exhibit.blocks
@@ -72,11 +76,11 @@ fn Model.slide(edit self, i: Int, load: Int) {
     return
   }
 
-  if @momenta[i].abs() > 10_000 * 1_000_000_000 { fail Wrecked {} }
+  if @momenta[i].abs() > 10_000 * 1_000_000_000 { fail @stop(:wrecked(:too_fast)) }
   before = nearest_micrometre(@slid[i])
   @slid[i] += speed(block, @momenta[i])
   step = nearest_micrometre(@slid[i]) - before
-  if (@offsets[i] + step).abs() > 1000 * 1_000_000_000 { fail Wrecked {} }
+  if (@offsets[i] + step).abs() > 1000 * 1_000_000_000 { fail @stop(:wrecked(:off_track)) }
   @offsets[i] += step
   @moved[i] += step
 }
@@ -175,11 +179,12 @@ pub fn run(exhibit: Exhibit) -> Outcome {
     towers: exhibit.towers.map(_ => TowerReport { widest_sway: 0, is_standing: true }),
   }
 
-  for action in exhibit.actions {
+  for i, action in exhibit.actions {
     match action {
       :rebuild => model.rebuild()
       :turn(to, duration) => {
         from = model.crank
+        if to != from { model.stroke = i }
         for tick in 1..=duration {
           model.crank = from + (to - from) * tick / duration
           model.tick()
