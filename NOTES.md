@@ -11,8 +11,6 @@ SPEC.md is a brief, so these were decided here. The owner may want them otherwis
   block, and can be reported at half its size. Such limits could be refused instead.
 - **How long a row is needed?** Every slip looks at the whole row, so a rough row's time grows with the
   square of its length: 0.2 s for 1,000 blocks and 11 s for 8,000. Far longer ones need a new design.
-- **Should a run that flings a block print what it had recorded?** It prints nothing now, and advises a
-  gentler stroke even when a slow one has just carried a block past the end of the track.
 
 ## Rules that must always hold
 1. A stuck block moves only when its load exceeds its grip, and then it always breaks loose.
@@ -24,6 +22,8 @@ SPEC.md is a brief, so these were decided here. The owner may want them otherwis
 5. Nothing shakes unless its own block has slipped, and no slip elsewhere is blamed for a tower's
    fall. Everything comes to rest after the crank stops.
 6. A script is run as written, or refused with the line at fault. No number is silently changed.
+7. A run is stopped only for a reason that stepping through every millisecond would also meet, and the
+   message gives that reason and the right line.
 
 ## Other rules
 - After the script ends, the crank stays put until everything is at rest, so the last slip is whole.
@@ -39,7 +39,7 @@ SPEC.md is a brief, so these were decided here. The owner may want them otherwis
   7% damping.
 - A fallen tower's pen is lifted until it's rebuilt. Its fall is listed under the latest slip in
   which its own block had slid, and its widest sway is counted only up to the fall.
-- The run stops, and prints no record, if a block leaves the track or its momentum passes 10,000 N s.
+- If two reasons to stop come in the same millisecond, either may be given.
 - In the layers, a backward slip wears away what earlier ones laid, and a movement of less than a row
   may not show. If some block has more than 12 slips, they're all grouped into at most 8 layers. A
   trench has at most 8 beds, and a backward slip drops its left side.

@@ -33,8 +33,8 @@ there's room.
 **layers** stacks each block's slips up to its final offset, and draws the wall of any trench, where
 the older beds are offset further than the younger ones.
 
-It exits with 1 for a mistake in the script or a block flung off the track, 2 for a wrong option or
-a file that can't be read, and 3 if output was lost.
+It exits with 1 for a mistake in the script or a run that was stopped, 2 for a wrong option or a file
+that can't be read, and 3 if output was lost.
 
 ## Scripts
 
@@ -72,6 +72,16 @@ Time goes by the shaking, and not by the years. Ten thousand years of examples/a
 115,000 slips, took 3 seconds. A rough row of 10,000 blocks took 26 seconds for 36,000 slips. A rough
 row that's twice as long takes four or five times as long.
 
+## Stopped runs
+
+A run that can't go on prints no record. It gives one of these messages on standard error:
+
+    quake: line 2: a block slid too fast for the machine to follow
+    quake: line 2: a block ran off the end of the track, which runs 1000km each way
+
+Too fast means a momentum past 10,000 N s. The line is that of the last `crank` to have begun by that
+millisecond, and never that of a `wait` or a `rebuild`.
+
 ## What's proved
 
 These hold for any exhibit whose run ends without a panic. "Stepping" means visiting every block in
@@ -82,7 +92,10 @@ claims on `run` in [src/machine.stet](src/machine.stet) compare the program with
   loose in that same millisecond. That includes the blocks far from a slip, which the program doesn't
   visit.
 - **Skipping.** The final offsets, the towers, their falls and the ink on the drum are just what
-  stepping gives. The run stops for a flung block only if stepping would.
+  stepping gives.
+- **Stopping.** A run is stopped if stepping would fling a block, and only then. It stops in the first
+  such millisecond, with a reason that stepping meets there, and blames the last stroke to have begun.
+  A block is called too fast exactly when its momentum passes 10,000 N s.
 - **The catalog** has one entry for each slip that stepping gives, in order, and no others. Each has
   that slip's first millisecond, crank position, first block, length and movements. A new entry leaves
   the earlier ones as they were.
@@ -111,6 +124,8 @@ drum, so a mistake there would be in both.
 - Everything comes to rest after the crank stops, so that the run does end.
 - Reading a script. Drawn exhibits are written out as scripts and read back, and a mistake is blamed
   on its own line, with any kind of line ending.
+- A stopped run's message, including which line the blamed stroke was on. Drawn scripts are stopped
+  for each reason, and the message is compared with what the model gives.
 - Printing. The printed catalog is read back and compared with the outcome, and its movements are
   added up. The pictures are compared with examples, and layers that touch are checked to differ.
 

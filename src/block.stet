@@ -1,5 +1,5 @@
 // One block: how friction holds it, and how it slides once it has broken loose.
-import ./units { Position, Span, metre, second, track_length }
+import ./units { Position, Span, second, track_length }
 
 pub const newton = 1_000_000
 
@@ -40,8 +40,7 @@ pub data Settings {
   sliding: SlidingPercent = 70,  // the friction while it slides, as a share of its grip
 }
 
-// A block ran off the end of the track, or went faster than the arithmetic can follow.
-pub data Wrecked {}
+// A block went faster than the arithmetic can follow, or ran off the end of the track.
 pub type Wreck = too_fast | off_track
 
 pub type Block {
@@ -115,10 +114,13 @@ pub inline fn Block.tick(edit self, load: Load) -> Bool {
   claim if succeeds and not (old self).is_stuck() { result }
   claim if succeeds and @is_stuck() { @offset == old @offset }
 
-  // It's only wrecked if its momentum passes 10,000 N s, or within 100 m of the track's end.
-  claim if fails {
-    (old @momentum + load).abs() > 10_000 * newton * second
-      or (old @offset).abs() >= track_length - 100 * metre
+  // It's too fast exactly when its momentum passes 10,000 N s...
+  claim (fails Wreck.too_fast)
+    == ((old @momentum + load).abs() - @friction > 10_000 * newton * second)
+
+  // ...and it's only off the track if this tick's slide takes it past the end.
+  claim if fails Wreck.off_track {
+    (old @offset * whole_micrometre + @speed()).abs() > (track_length - 1) * whole_micrometre
   }
 
   can_hold = -@grip <= load <= @grip
@@ -134,9 +136,9 @@ pub inline fn Block.tick(edit self, load: Load) -> Bool {
     return true
   }
 
-  @momentum = Momentum.of(momentum) else fail Wrecked {}
+  @momentum = Momentum.of(momentum) else fail Wreck.too_fast
   slid = @fraction + @speed()
-  @offset = Position.of(@offset + (slid >> speed_bits)) else fail Wrecked {}
+  @offset = Position.of(@offset + (slid >> speed_bits)) else fail Wreck.off_track
   @fraction = slid & (whole_micrometre - 1)
   true
 }
@@ -148,4 +150,13 @@ pub fn Block.ticked(self, load: Load) -> Block? {
   var next = self
   _ = next.tick(load) catch _ { return none }
   next
+}
+
+// Returns how a tick wrecks it, if it does. This is for claims too.
+pub fn Block.wreck(self, load: Load) -> Wreck? {
+  claim (result is none) == (@ticked(load) is not none)
+
+  var next = self
+  _ = next.tick(load) catch wreck { return wreck }
+  none
 }

@@ -35,8 +35,8 @@ test "the span in which a block holds" {
 
 test "a block is wrecked by a huge load, or at the end of the track" {
   var jerked = Block.new(Settings {})
-  expect jerked.tick(max_pull) fails Wrecked {}
+  expect jerked.tick(max_pull) fails Wreck.too_fast
 
   var last = Block { ..Block.new(Settings {}), offset: track_length }
-  expect last.tick(1000 * newton) fails Wrecked {}
+  expect last.tick(1000 * newton) fails Wreck.off_track
 }

@@ -17,6 +17,12 @@ pub data Exhibit {
   trenches: List<Size> = [],  // the blocks where one is dug at the end
   drum_turn: TurnTicks = 6 * second,
   actions: List<Action> = [],
+  lines: List<Int> = [],  // the script's line for each action
+}
+
+pub fn Exhibit.add_action(edit self, action: Action, line: Int) {
+  @actions.push(action)
+  @lines.push(line)
 }
 
 // Whether each tower, pen and trench is on a block that's in the row.

@@ -8,9 +8,11 @@ import ./exhibit { Exhibit, StrokeTicks }
 import ./row { Row, all_hold }
 import ./shaking { Fall, Shaking }
 import ./stepping {
-  blocks_at, crank_at, has_stayed, is_at_rest, is_scripted, is_slipping_at, is_true_entry,
-  is_true_onset, is_truly_blamed, is_wrecked_at, onset_ticks, place_after, shaking_at, time_after,
+  blocks_at, crank_at, has_stayed, is_at_rest, is_last_stroke, is_scripted, is_slipping_at,
+  is_stroke, is_true_entry, is_true_onset, is_true_stop, is_truly_blamed, is_wrecked_at,
+  onset_ticks, place_after, shaking_at, time_after,
 }
+import ./stop { Reason, Stop }
 import ./tower { Tower }
 import ./units { Position }
 
@@ -26,7 +28,7 @@ pub data Outcome {
   ticks: Int,  // until the script had ended and everything was at rest
 }
 
-pub fn run(exhibit: Exhibit) -> Outcome {
+pub fn run(exhibit: Exhibit) -> Outcome fails Stop {
   proved require exhibit.is_placed()
 
   // Each block's final offset is the exact sum of its movements in the catalog.
@@ -73,11 +75,14 @@ pub fn run(exhibit: Exhibit) -> Outcome {
     every fall in result.falls { is_truly_blamed(exhibit, fall) }
   }
 
-  // The run fails if stepping would wreck a block, and only then.
+  // The run is stopped if stepping would wreck a block...
   claim if succeeds {
     every tick in 1..=result.ticks { not is_wrecked_at(exhibit, tick) }
-  } else {
-    any tick: Int { is_wrecked_at(exhibit, tick) }
+  }
+
+  // ...and only then. It gives the first such tick, the reason, and the last stroke to have begun.
+  claim if fails Stop(stop) {
+    is_true_stop(exhibit, stop) and is_last_stroke(exhibit.actions, stop.stroke, stop.tick)
   }
 
   // The run ends in the first tick, from the script's end on, in which everything is at rest.
@@ -109,12 +114,16 @@ pub fn run(exhibit: Exhibit) -> Outcome {
   for i, action in exhibit.actions {
     invariant machine.is_cataloged() and machine.is_in_step() and machine.exhibit == exhibit
     invariant machine.begun == i and machine.now == time_after(exhibit.actions, i)
-    invariant machine.crank == place_after(exhibit.actions, i)
+    invariant machine.crank == place_after(exhibit.actions, i) and machine.knows_stroke()
 
     proof stepping.each_turn_is_scripted(exhibit, i)
+    proof stepping.time_runs_forward(exhibit.actions, i + 1)
     machine.begun = proof_only(i + 1)
     match action {
-      :turn(to, duration) => machine.turn(to, duration)
+      :turn(to, duration) => {
+        if to != machine.crank { machine.stroke = i }
+        machine.turn(to, duration)
+      }
       :rebuild => machine.shaking.rebuild(machine.row.blocks)
     }
   }
@@ -124,6 +133,7 @@ pub fn run(exhibit: Exhibit) -> Outcome {
     invariant machine.begun == exhibit.actions.size and machine.now >= script_end
     invariant every tick in script_end..machine.now { is_slipping_at(exhibit, tick) }
     invariant machine.crank == place_after(exhibit.actions, exhibit.actions.size)
+    invariant machine.knows_stroke()
 
     proof stepping.crank_stays_put(exhibit, machine.now + 1)
     machine.tick(machine.crank)
@@ -184,6 +194,14 @@ type Machine {
   crank: Position = 0,
   now: Int = 0,
   slip: Onset? = none,  // the one that's under way
+  stroke: Size = 0,     // the latest action to have moved the crank
+}
+
+// Once anything can move, `stroke` is the last among the actions that have begun.
+spec fn Machine.knows_stroke(self) -> Bool {
+  actions = @exhibit.actions
+  (every later in @stroke + 1..@begun { not is_stroke(actions, later) })
+    and (@slip is none or is_stroke(actions, @stroke) and time_after(actions, @stroke) < @now)
 }
 
 // The catalog has the slips that have ended. Between slips, it accounts for every block's offset.
@@ -230,12 +248,23 @@ spec fn Machine.is_shaking_in_step(self) -> Bool {
 
 fn Machine.is_quiet(self) -> Bool { @slip is none and @row.is_asleep(@crank) }
 
+fn Machine.stop(self, reason: Reason) -> Stop { Stop { reason, tick: @now, stroke: @stroke } }
+
 fn Machine.turn(edit self, to: Position, duration: StrokeTicks) {
   proved require @is_cataloged() and @is_in_step()
   proved require is_scripted(@exhibit, Stroke { from: @crank, to, duration }, @now)
-  claim @exhibit == old @exhibit and @begun == old @begun
-  claim if succeeds { @is_in_step() } else { is_wrecked_at(@exhibit, @now) }
+  claim @exhibit == old @exhibit and @begun == old @begun and @stroke == old @stroke
+  claim if succeeds { @is_in_step() }
+  claim if fails Stop(stop) {
+    is_true_stop(@exhibit, stop) and stop.tick == @now and stop.stroke == @stroke
+  }
+
   claim if succeeds { @is_cataloged() and @row.blocks.size == old @row.blocks.size }
+
+  claim if fails { old @now < @now <= old @now + duration }
+
+  // Nothing happens in a wait, unless a slip was under way.
+  claim if old @slip is none and to == old @crank { succeeds and @slip is none }
 
   // However much is skipped, the crank and the clock end up where the script says.
   claim if succeeds { @crank == to and @now == old @now + duration }
@@ -259,7 +288,10 @@ fn Machine.turn(edit self, to: Position, duration: StrokeTicks) {
 fn Machine.skip_quiet(edit self, edit crank: Crank) {
   proved require @is_quiet() and @crank == crank.position()
   proved require @is_in_step() and is_scripted(@exhibit, crank.stroke, @now - crank.elapsed)
-  claim @is_in_step() and @exhibit == old @exhibit and @begun == old @begun
+  claim @is_in_step()
+    and @exhibit == old @exhibit
+    and @begun == old @begun
+    and @stroke == old @stroke
 
   // Every block holds in every tick that's skipped, so stepping through them would have changed
   // nothing in the row, and begun no slip.
@@ -283,8 +315,12 @@ fn Machine.skip_quiet(edit self, edit crank: Crank) {
 
 fn Machine.tick(edit self, crank: Position) {
   proved require @is_cataloged() and @is_in_step() and crank == crank_at(@exhibit, @now + 1)
-  claim @exhibit == old @exhibit and @begun == old @begun
-  claim if succeeds { @is_in_step() } else { is_wrecked_at(@exhibit, @now) }
+  claim @exhibit == old @exhibit and @begun == old @begun and @stroke == old @stroke
+  claim if succeeds { @is_in_step() }
+  claim if fails Stop(stop) {
+    is_true_stop(@exhibit, stop) and stop.tick == @now and stop.stroke == @stroke
+  }
+
   claim if succeeds { @is_cataloged() and @row.blocks.size == old @row.blocks.size }
   claim @crank == crank and @now == old @now + 1
 
@@ -295,7 +331,7 @@ fn Machine.tick(edit self, crank: Position) {
 
   @crank = crank
   @now += 1
-  is_moving = @row.tick(crank)
+  is_moving = @row.tick(crank) catch wreck { fail @stop(:wrecked(wreck)) }
   if is_moving and @slip is none {
     block = @row.blocks.find_where(block => not block.is_stuck()) else panic("no block broke loose")
     @slip = Onset { tick: @now, crank, block }

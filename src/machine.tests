@@ -1,10 +1,9 @@
 import random
-import ./block { Mass, Settings, Wrecked, newton }
+import ./block { Mass, Settings, newton }
 import ./drawn
 import ./exhibit { Action }
 import ./model
 import ./script
-import ./stop { Stop }
 import ./tower { Design }
 import ./units { metre, millimetre, second, year }
 
@@ -64,12 +63,12 @@ test "the random exhibits have slips and falls of every kind to compare" {
   expect slips.any(slip => slip.movements.any(movement => movement.distance < 0))
 }
 
+type Ending = finished(Outcome) | stopped(Stop)
+
 test "it also does with any settings that a script may give" (seed: u32) {
   exhibit = drawn.exhibit(seed)
-
-  // Each is none if a block is wrecked.
-  skipped: Outcome? = run(exhibit) catch _ { none }
-  stepped: Outcome? = model.run(exhibit) catch _ { none }
+  skipped = Ending.finished(run(exhibit)) catch stop { Ending.stopped(stop) }
+  stepped = Ending.finished(model.run(exhibit)) catch stop { Ending.stopped(stop) }
   expect skipped == stepped
 }
 
@@ -92,7 +91,7 @@ test "a run is wrecked where stepping through every tick would be" {
   }
 
   expect model.run(exhibit) fails Stop { reason: :wrecked(:too_fast), .. }
-  expect run(exhibit) fails Wrecked {}
+  expect run(exhibit) fails Stop { reason: :wrecked(:too_fast), .. }
 }
 
 test "those exhibits reach the ends of the ranges, with slips to compare" {

@@ -57,8 +57,8 @@ fn main() -> u8 {
   }
 
   exhibit = script.parse(bytes) catch e { return complain(1, "line {e.line}: {e.message}") }
-  outcome = machine.run(exhibit) catch _ {
-    return complain(1, "a block was flung off the track, so try a gentler stroke of the crank")
+  outcome = machine.run(exhibit) catch stop {
+    return complain(1, "line {exhibit.lines[stop.stroke]}: {stop.reason.message()}")
   }
 
   parts = Part.all.filter(part => options.only is none or options.only == part)

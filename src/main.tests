@@ -160,7 +160,7 @@ test "each way of failing has its message and its exit code" with scenarios {
     expect run_command("", input: "blocks 2\nblock 3")
       == refusal(1, "line 2: the block has to be from 1 to 2")
     expect run_command("", input: "blocks 1 spring 10000N/m\ncrank 1000km over 1ms")
-      == refusal(1, "a block was flung off the track, so try a gentler stroke of the crank")
+      == refusal(1, "line 2: {too_fast}")
     scenarios.write_file("binary", [u8(255)])
     expect run_command("binary") == refusal(1, "line 1: this line isn't UTF-8 text")
     expect run_command("--help").stdout.contains("usage")

@@ -1,5 +1,5 @@
 // The row of blocks. Each is tied to the crank's bar by a spring, and to its neighbours by links.
-import ./block { Block, Pull, Settings, Wrecked }
+import ./block { Block, Pull, Settings, Wreck }
 import ./units { Position, Span, track_length }
 
 // The pull of a block's links, forward along the track.
@@ -30,6 +30,13 @@ pub spec fn stepped_block(blocks: [Block], i: Int, crank: Position) -> Block? {
 
 pub spec fn wrecks(blocks: [Block], crank: Position) -> Bool {
   any i in 0..blocks.size { stepped_block(blocks, i, crank) is none }
+}
+
+// Whether a tick wrecks some block in that way.
+pub spec fn wrecks_by(blocks: [Block], crank: Position, wreck: Wreck) -> Bool {
+  any i, block in blocks {
+    block.wreck(block.spring * (crank - block.offset) + link_pull(blocks, i)) == wreck
+  }
 }
 
 // The row after a tick that visits every block.
@@ -82,6 +89,7 @@ pub fn Row.tick(edit self, crank: Position) -> Bool {
 
   // Leaving the sleepers out changes nothing.
   claim fails == wrecks(old @blocks, crank)
+  claim if fails Wreck(wreck) { wrecks_by(old @blocks, crank, wreck) }
   claim if succeeds { @blocks == stepped(old @blocks, crank) }
 
   // A stuck block moves only when its load exceeds its grip, and then it always breaks loose.
@@ -170,7 +178,10 @@ fn sweep(edit blocks: List<Block>, first: Size, end: Size, crank: Position) -> B
     if succeeds { has_ticked(old blocks, i, crank, blocks[i]) }
   }
 
-  claim if fails { wrecks(old blocks, crank) }
+  claim if fails Wreck(wreck) {
+    wrecks(old blocks, crank) and wrecks_by(old blocks, crank, wreck)
+  }
+
   claim every i in first..end {
     if succeeds { stepped_block(old blocks, i, crank) == blocks[i] }
   }

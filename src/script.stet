@@ -15,6 +15,7 @@ pub data Mistake { line: Int, message: Text }
 
 pub fn parse(bytes: [u8]) -> Exhibit fails Mistake {
   claim if succeeds { result.is_placed() and not result.blocks.is_empty() }
+  claim if succeeds { result.lines.size == result.actions.size }
   claim if succeeds { time_after(result.actions, result.actions.size) <= max_ticks }
 
   var draft = Draft {}
@@ -57,7 +58,7 @@ type Draft {
   crank: Position = 0,
   ticks: Ticks = 0,
 }
-  claim @exhibit.is_placed()
+  claim @exhibit.is_placed() and @exhibit.lines.size == @exhibit.actions.size
   claim @crank == place_after(@exhibit.actions, @exhibit.actions.size)
   claim @ticks == time_after(@exhibit.actions, @exhibit.actions.size)
 
@@ -82,7 +83,7 @@ fn Draft.read(edit self, word: Str, edit line: Line) {
       @exhibit.trenches.push(place)
     }
     :drum => @exhibit.drum_turn = line.amount("a turn of the drum", :time, min_turn, max_turn)
-    :rebuild => @exhibit.actions.push(:rebuild)
+    :rebuild => @exhibit.add_action(:rebuild, line.number)
     :crank => @read_crank(edit line)
     :wait => {
       duration = line.amount("the wait", :time, 1, max_ticks)
@@ -206,7 +207,7 @@ fn Draft.add_turn(edit self, line: Line, distance: Int, duration: Int) {
   if duration > max_ticks - @ticks { fail line.too_long() }
   @crank = to
   @ticks += duration
-  @exhibit.actions.push(:turn(to, duration))
+  @exhibit.add_action(:turn(to, duration), line.number)
 }
 
 // The words of one line, and how many have been read.

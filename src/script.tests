@@ -30,6 +30,7 @@ test "a script with every command" {
   expect exhibit.pens == [3, 0] and exhibit.drum_turn == 10 * second and exhibit.trenches == [1]
   expect exhibit.actions
     == [:turn(200_000, 2 * minute), :turn(200_000, 5 * second), :rebuild, :turn(146_000, 2 * year)]
+  expect exhibit.lines == [12, 13, 14, 15]
 }
 
 test "a script saved on Windows reads the same" {
@@ -153,9 +154,13 @@ const line_endings: List<Text> = ["\n", "\r\n", "\r"]
 
 test "any exhibit that's written as a script reads back the same" (seed: u32) {
   var exhibit = drawn.exhibit(seed)
-  text = script_for(exhibit, seed).join(each(line_endings))
+  lines = script_for(exhibit, seed)
   if exhibit.pens.is_empty() { exhibit.pens = [(exhibit.blocks.size - 1) / 2] }
-  expect parse(text) == exhibit
+  for i, line in lines {
+    if line.cut(' ').0 is "crank" | "wait" | "rebuild" { exhibit.lines.push(i + 1) }
+  }
+
+  expect parse(lines.join(each(line_endings))) == exhibit
 }
 
 test "a stray word is refused, on whichever line it is" (seed: u32, place: u16) {

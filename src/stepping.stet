@@ -9,8 +9,9 @@ import ./block { Block }
 import ./catalog { Onset, Slip, end_of, is_tidy, moved }
 import ./crank { Stroke, position_at }
 import ./exhibit { Action, Exhibit }
-import ./row { all_hold, holds, stepped, wrecks }
+import ./row { all_hold, holds, stepped, wrecks, wrecks_by }
 import ./shaking { Fall, Shaking, are_stuck, rung }
+import ./stop { Stop }
 import ./tower { Tower }
 import ./units { Position }
 
@@ -95,6 +96,29 @@ pub spec fn is_true_entry(exhibit: Exhibit, slip: Slip) -> Bool {
     and is_tidy(slip.movements, after.size)
     and every i in 0..after.size {
       moved(slip.movements, i) == after[i].offset - before[i].offset
+    }
+}
+
+// Whether stepping meets that reason in that tick, and none to stop any sooner.
+pub spec fn is_true_stop(exhibit: Exhibit, stop: Stop) -> Bool {
+  if stop.tick <= 0 or any tick in 1..stop.tick { is_wrecked_at(exhibit, tick) } { return false }
+  match stop.reason {
+    :wrecked(wreck) =>
+      wrecks_by(blocks_at(exhibit, stop.tick - 1), crank_at(exhibit, stop.tick), wreck)
+  }
+}
+
+// Whether an action moves the crank, which a wait or a rebuild doesn't.
+pub spec fn is_stroke(actions: [Action], index: Int) -> Bool {
+  0 <= index < actions.size and place_after(actions, index + 1) != place_after(actions, index)
+}
+
+// Whether an action is the last stroke to have begun by a tick.
+pub spec fn is_last_stroke(actions: [Action], index: Int, tick: Int) -> Bool {
+  is_stroke(actions, index)
+    and time_after(actions, index) < tick
+    and every later in index + 1..actions.size {
+      not is_stroke(actions, later) or time_after(actions, later) >= tick
     }
 }
 

@@ -5,3 +5,10 @@ pub type Reason = wrecked(Wreck)
 
 // `stroke` is the index of the last action to have begun turning the crank by that tick.
 pub data Stop { reason: Reason, tick: Int, stroke: Size }
+
+pub fn Reason.message(self) -> Text {
+  match self {
+    :wrecked(:too_fast) => "a block slid too fast for the machine to follow"
+    :wrecked(:off_track) => "a block ran off the end of the track, which runs 1000km each way"
+  }
+}

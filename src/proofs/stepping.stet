@@ -8,6 +8,16 @@ proof fn earlier_actions_are_over(actions: [Action], count: Int, tick: Int) {
   if count > 0 { earlier_actions_are_over(actions, count - 1, tick) }
 }
 
+pub proof fn time_runs_forward(actions: [Action], count: Int) {
+  require 0 <= count <= actions.size
+  decreases actions.size - count
+  claim every later in count..=actions.size {
+    time_after(actions, later) >= time_after(actions, count)
+  }
+
+  if count < actions.size { time_runs_forward(actions, count + 1) }
+}
+
 // Whether the script makes this stroke, beginning after tick `start`.
 pub spec fn is_scripted(exhibit: Exhibit, stroke: Stroke, start: Int) -> Bool {
   every tick in start + 1..=start + stroke.duration {
