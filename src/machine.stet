@@ -28,8 +28,14 @@ pub data Outcome {
   ticks: Int,  // until the script had ended and everything was at rest
 }
 
-pub fn run(exhibit: Exhibit) -> Outcome fails Stop {
+const max_slips = 1_000_000
+
+// `capacity` is how many slips the run may have. Tests pass a smaller one.
+pub fn run(exhibit: Exhibit, capacity: Size = max_slips) -> Outcome fails Stop {
   proved require exhibit.is_placed()
+
+  // The catalog never outgrows its capacity.
+  claim if succeeds { result.slips.size <= capacity }
 
   // Each block's final offset is the exact sum of its movements in the catalog.
   claim if succeeds {
