@@ -72,15 +72,21 @@ Time goes by the shaking, and not by the years. Ten thousand years of examples/a
 115,000 slips, took 3 seconds. A rough row of 10,000 blocks took 26 seconds for 36,000 slips. A rough
 row that's twice as long takes four or five times as long.
 
+The whole record is kept until the run ends, so a run's memory grows with its slips and its shaking.
+`blocks 8` with `crank 480km at 27mm/y` took 26 seconds and 660 MB to fill the catalog. More blocks,
+more pens and towers, longer swaying and a faster drum all take more.
+
 ## Stopped runs
 
 A run that can't go on prints no record. It gives one of these messages on standard error:
 
+    quake: line 4: the catalog is full at 1000000 slips, with the crank at 32000.051 mm
     quake: line 2: a block slid too fast for the machine to follow
     quake: line 2: a block ran off the end of the track, which runs 1000km each way
 
-Too fast means a momentum past 10,000 N s. The line is that of the last `crank` to have begun by that
-millisecond, and never that of a `wait` or a `rebuild`.
+A run may have 1,000,000 slips, over the whole script and under any `--only`. It stops in the
+millisecond in which one more would begin. Too fast means a momentum past 10,000 N s. The line is that
+of the last `crank` to have begun by that millisecond, and never that of a `wait` or a `rebuild`.
 
 ## What's proved
 
@@ -93,9 +99,10 @@ claims on `run` in [src/machine.stet](src/machine.stet) compare the program with
   visit.
 - **Skipping.** The final offsets, the towers, their falls and the ink on the drum are just what
   stepping gives.
-- **Stopping.** A run is stopped if stepping would fling a block, and only then. It stops in the first
-  such millisecond, with a reason that stepping meets there, and blames the last stroke to have begun.
-  A block is called too fast exactly when its momentum passes 10,000 N s.
+- **Stopping.** A run is stopped if stepping would fling a block or begin one slip more than the
+  catalog holds, and only then. It stops in the first such millisecond, with a reason that stepping
+  meets there, and blames the last stroke to have begun. A full catalog gives the crank's position in
+  that millisecond. A block is called too fast exactly when its momentum passes 10,000 N s.
 - **The catalog** has one entry for each slip that stepping gives, in order, and no others. Each has
   that slip's first millisecond, crank position, first block, length and movements. A new entry leaves
   the earlier ones as they were.
@@ -124,8 +131,10 @@ drum, so a mistake there would be in both.
 - Everything comes to rest after the crank stops, so that the run does end.
 - Reading a script. Drawn exhibits are written out as scripts and read back, and a mistake is blamed
   on its own line, with any kind of line ending.
-- A stopped run's message, including which line the blamed stroke was on. Drawn scripts are stopped
-  for each reason, and the message is compared with what the model gives.
+- A stopped run's message, including which line the blamed stroke was on. Drawn scripts fling a
+  block in each way, and the message is compared with what the model gives.
+- That the catalog holds 1,000,000 slips, as the proofs are for any size. The built program is run
+  with exactly that many, and with more.
 - Printing. The printed catalog is read back and compared with the outcome, and its movements are
   added up. The pictures are compared with examples, and layers that touch are checked to differ.
 

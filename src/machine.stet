@@ -34,9 +34,6 @@ const max_slips = 1_000_000
 pub fn run(exhibit: Exhibit, capacity: Size = max_slips) -> Outcome fails Stop {
   proved require exhibit.is_placed()
 
-  // The catalog never outgrows its capacity.
-  claim if succeeds { result.slips.size <= capacity }
-
   // Each block's final offset is the exact sum of its movements in the catalog.
   claim if succeeds {
     result.offsets.size == exhibit.blocks.size
@@ -81,14 +78,16 @@ pub fn run(exhibit: Exhibit, capacity: Size = max_slips) -> Outcome fails Stop {
     every fall in result.falls { is_truly_blamed(exhibit, fall) }
   }
 
-  // The run is stopped if stepping would wreck a block...
+  // The run is stopped if stepping would wreck a block, or begin one slip too many...
   claim if succeeds {
-    every tick in 1..=result.ticks { not is_wrecked_at(exhibit, tick) }
+    result.slips.size <= capacity
+      and every tick in 1..=result.ticks { not is_wrecked_at(exhibit, tick) }
   }
 
   // ...and only then. It gives the first such tick, the reason, and the last stroke to have begun.
   claim if fails Stop(stop) {
-    is_true_stop(exhibit, stop) and is_last_stroke(exhibit.actions, stop.stroke, stop.tick)
+    is_true_stop(exhibit, capacity, stop)
+      and is_last_stroke(exhibit.actions, stop.stroke, stop.tick)
   }
 
   // The run ends in the first tick, from the script's end on, in which everything is at rest.
@@ -112,6 +111,7 @@ pub fn run(exhibit: Exhibit, capacity: Size = max_slips) -> Outcome fails Stop {
 
   var machine = Machine {
     exhibit: proof_only(exhibit),
+    capacity,
     row: Row.new(exhibit.blocks),
     catalog: Catalog.new(exhibit.blocks.size),
     shaking: Shaking.new(exhibit),
@@ -194,6 +194,7 @@ type Machine {
   exhibit: ProofOnly<Exhibit>,
   begun: ProofOnly<Int> = proof_only(0),
 
+  capacity: Size,  // in slips
   row: Row,
   catalog: Catalog,
   shaking: Shaking,
@@ -213,6 +214,7 @@ spec fn Machine.knows_stroke(self) -> Bool {
 // The catalog has the slips that have ended. Between slips, it accounts for every block's offset.
 spec fn Machine.is_cataloged(self) -> Bool {
   if @catalog.offsets.size != @row.blocks.size { return false }
+  if @catalog.slips.size + Int(@slip is not none) > @capacity { return false }
   if @slip is some(onset) {
     onset.tick <= @now and every slip in @catalog.slips { end_of(slip) < onset.tick }
   } else {
@@ -252,6 +254,14 @@ spec fn Machine.is_shaking_in_step(self) -> Bool {
     and (@now > 0 or @shaking.is_still())  // So the last ring-down can't use up its ticks.
 }
 
+// Whether it's still in the same action of the same run.
+spec fn Machine.is_same_action(self, before: Machine) -> Bool {
+  @exhibit == before.exhibit
+    and @capacity == before.capacity
+    and @begun == before.begun
+    and @stroke == before.stroke
+}
+
 fn Machine.is_quiet(self) -> Bool { @slip is none and @row.is_asleep(@crank) }
 
 fn Machine.stop(self, reason: Reason) -> Stop { Stop { reason, tick: @now, stroke: @stroke } }
@@ -259,10 +269,10 @@ fn Machine.stop(self, reason: Reason) -> Stop { Stop { reason, tick: @now, strok
 fn Machine.turn(edit self, to: Position, duration: StrokeTicks) {
   proved require @is_cataloged() and @is_in_step()
   proved require is_scripted(@exhibit, Stroke { from: @crank, to, duration }, @now)
-  claim @exhibit == old @exhibit and @begun == old @begun and @stroke == old @stroke
+  claim @is_same_action(old self)
   claim if succeeds { @is_in_step() }
   claim if fails Stop(stop) {
-    is_true_stop(@exhibit, stop) and stop.tick == @now and stop.stroke == @stroke
+    is_true_stop(@exhibit, @capacity, stop) and stop.tick == @now and stop.stroke == @stroke
   }
 
   claim if succeeds { @is_cataloged() and @row.blocks.size == old @row.blocks.size }
@@ -294,10 +304,7 @@ fn Machine.turn(edit self, to: Position, duration: StrokeTicks) {
 fn Machine.skip_quiet(edit self, edit crank: Crank) {
   proved require @is_quiet() and @crank == crank.position()
   proved require @is_in_step() and is_scripted(@exhibit, crank.stroke, @now - crank.elapsed)
-  claim @is_in_step()
-    and @exhibit == old @exhibit
-    and @begun == old @begun
-    and @stroke == old @stroke
+  claim @is_in_step() and @is_same_action(old self)
 
   // Every block holds in every tick that's skipped, so stepping through them would have changed
   // nothing in the row, and begun no slip.
@@ -321,10 +328,10 @@ fn Machine.skip_quiet(edit self, edit crank: Crank) {
 
 fn Machine.tick(edit self, crank: Position) {
   proved require @is_cataloged() and @is_in_step() and crank == crank_at(@exhibit, @now + 1)
-  claim @exhibit == old @exhibit and @begun == old @begun and @stroke == old @stroke
+  claim @is_same_action(old self)
   claim if succeeds { @is_in_step() }
   claim if fails Stop(stop) {
-    is_true_stop(@exhibit, stop) and stop.tick == @now and stop.stroke == @stroke
+    is_true_stop(@exhibit, @capacity, stop) and stop.tick == @now and stop.stroke == @stroke
   }
 
   claim if succeeds { @is_cataloged() and @row.blocks.size == old @row.blocks.size }
@@ -339,6 +346,7 @@ fn Machine.tick(edit self, crank: Position) {
   @now += 1
   is_moving = @row.tick(crank) catch wreck { fail @stop(:wrecked(wreck)) }
   if is_moving and @slip is none {
+    if @catalog.slips.size == @capacity { fail @stop(:catalog_full(@capacity, crank)) }
     block = @row.blocks.find_where(block => not block.is_stuck()) else panic("no block broke loose")
     @slip = Onset { tick: @now, crank, block }
     @shaking.mark_slip()

@@ -94,6 +94,24 @@ test "a run is wrecked where stepping through every tick would be" {
   expect run(exhibit) fails Stop { reason: :wrecked(:too_fast), .. }
 }
 
+test "a run is stopped at whichever slip is one too many, and is whole if there's none" (
+  seed: u32,
+) {
+  exhibit = random_exhibit(seed)
+  whole = run(exhibit)
+  expect run(exhibit, whole.slips.size) == whole
+  if whole.slips.is_empty() { return }
+
+  capacity = Size(Int(seed) % whole.slips.size)
+  onset = whole.slips[capacity].onset
+  skipped = Ending.finished(run(exhibit, capacity)) catch stop { Ending.stopped(stop) }
+  stepped = Ending.finished(model.run(exhibit, capacity)) catch stop { Ending.stopped(stop) }
+  expect skipped == stepped
+  expect skipped is :stopped(stop)
+    and stop.tick == onset.tick
+    and stop.reason == :catalog_full(capacity, onset.crank)
+}
+
 test "those exhibits reach the ends of the ranges, with slips to compare" {
   exhibits = List.filled_by(100, seed => drawn.exhibit(u32(seed)))
   expect exhibits.any(exhibit => exhibit.actions.is_empty())
@@ -146,6 +164,13 @@ test "a slip that begins in the script's last tick is finished and cataloged" {
   outcome = run(Exhibit { blocks: [lone], actions: [:turn(40_001, year)] })
   expect outcome.slips.map(slip => slip.onset) == [Onset { tick: year, crank: 40_001, block: 0 }]
   expect outcome.offsets == [20_002]
+}
+
+test "a slip too many in a stroke's last tick is blamed on that stroke, and not the next" {
+  actions: List<Action> = [:turn(-40_000, year), :rebuild, :turn(-40_001, year), :turn(0, 1)]
+  stop = Stop { reason: :catalog_full(0, -40_001), tick: 2 * year, stroke: 2 }
+  expect run(Exhibit { blocks: [lone], actions }, 0) fails Stop(found) and found == stop
+  expect stop.reason.message() == "the catalog is full at 0 slips, with the crank at -40.001 mm"
 }
 
 // The crank doesn't move during so slow a slip, so each is the same, and comes on an exact tick.

@@ -245,6 +245,7 @@ test "any stopped run gives the reason and the line that stepping does" (seed: u
   reason = match stop.reason {
     :wrecked(:too_fast) => too_fast
     :wrecked(:off_track) => off_track
+    :catalog_full(_, _) => panic("these scripts have few slips")
   }
 
   expected = refusal(1, "line {crank_line(lines, stop.tick)}: {reason}")

@@ -33,6 +33,7 @@ fn Weight.is_moving(self) -> Bool { @lean != 0 or @speed != 0 or @ground != 0 }
 
 type Model {
   exhibit: Exhibit,
+  capacity: Size,
   offsets: List<Position>,
   momenta: List<Int>,
   slid: List<i128>,       // since the block broke loose, in 2^-36 µm
@@ -154,6 +155,7 @@ fn Model.tick(edit self) {
     @last_slips[i] = @slips.size + 1
   }
 
+  if is_moving and @slips.size + 1 > @capacity { fail @stop(:catalog_full(@slips.size, @crank)) }
   @shake(is_moving)
   if not is_moving and @onset is some(onset) {
     all = List.filled_by(loads.size, i => Movement { block: i, distance: @moved[i] })
@@ -164,10 +166,11 @@ fn Model.tick(edit self) {
   }
 }
 
-pub fn run(exhibit: Exhibit) -> Outcome {
+pub fn run(exhibit: Exhibit, capacity: Size = 1_000_000) -> Outcome {
   zeros = List.filled(exhibit.blocks.size, 0)
   var model = Model {
     exhibit,
+    capacity,
     offsets: List.filled(zeros.size, 0),
     momenta: zeros,
     slid: List.filled(zeros.size, i128(0)),

@@ -100,9 +100,14 @@ pub spec fn is_true_entry(exhibit: Exhibit, slip: Slip) -> Bool {
 }
 
 // Whether stepping meets that reason in that tick, and none to stop any sooner.
-pub spec fn is_true_stop(exhibit: Exhibit, stop: Stop) -> Bool {
+pub spec fn is_true_stop(exhibit: Exhibit, capacity: Int, stop: Stop) -> Bool {
   if stop.tick <= 0 or any tick in 1..stop.tick { is_wrecked_at(exhibit, tick) } { return false }
+  earlier_slips = onset_ticks(exhibit, stop.tick - 1).size
+  if earlier_slips > capacity { return false }
   match stop.reason {
+    :catalog_full(slips, crank) => slips == earlier_slips == capacity
+      and slip_begins_at(exhibit, stop.tick)
+      and crank == crank_at(exhibit, stop.tick)
     :wrecked(wreck) =>
       wrecks_by(blocks_at(exhibit, stop.tick - 1), crank_at(exhibit, stop.tick), wreck)
   }
