@@ -72,6 +72,39 @@ test "a slip on another block isn't blamed for a tower's fall" with scenarios {
   })
 }
 
+// This mast's sway would pass 20 µm, but stops dead at 15 µm.
+test "a limit too small for the swaying to honour is refused on its line" with scenarios {
+  input = each(
+    "blocks 1 mass 1kg spring 10000N/m grip 0.5N sliding 50%\n"
+      + "tower Mast on 1 period 50ms limit 20um\ncrank 51um over 1d\n",
+    "blocks 1\ntower Mast on 1 limit 199um\ncrank 70mm over 1min\n",
+  )
+  with_tool(() => {
+    expect run_command("", input: input) == refusal(1, "line 2: limit has to be from 200um to 1m")
+  })
+}
+
+test "a tower with the least limit falls" with scenarios {
+  expected = """
+    CATALOG OF SLIPS
+    Movements are in mm, and [3] is block 3.
+
+    Slip 1 at 00:00:57.144, crank 66.668 mm, from block 1, for 0.288 s
+       [1]   40.337
+       Mast fell, 0.012 s after the slip began
+
+    Final offsets at 00:01:00.000, crank 70.000 mm
+       [1]   40.337
+
+    Mast, on block 1, is down. Its widest sway was 0.214 mm, and its limit is 0.200 mm.
+
+    """
+  input = "blocks 1\ntower Mast on 1 limit 0.2mm\ncrank 70mm over 1min\n"
+  with_tool(() => {
+    expect run_command("--only catalog", input: input) == CommandResult { stdout: expected }
+  })
+}
+
 // Adds up the printed movements of each block, in micrometres.
 fn printed_totals(text: Str) -> Map<Text, Int> {
   var totals = Map<Text, Int>()
