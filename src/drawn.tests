@@ -77,7 +77,7 @@ pub fn exhibit(seed: u32) -> Exhibit {
       block: rng.below(blocks.size),
       period: amount(edit rng, pendulum.min_period, pendulum.max_period),
       damping: amount(edit rng, 1, 100),
-      limit: amount(edit rng, 1, tower.max_limit),
+      limit: amount(edit rng, tower.min_limit, tower.max_limit),
     }),
     pens: List.filled_by(rng.below(3), _ => Size(rng.below(blocks.size))),
     trenches: List.filled_by(rng.below(3), _ => Size(rng.below(blocks.size))),

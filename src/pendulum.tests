@@ -1,5 +1,6 @@
 import math { tau }
 import ./block { Settings, newton }
+import ./tower { min_limit }
 
 const stuck = Block.new(Settings {})
 
@@ -40,4 +41,30 @@ test "every pendulum comes to an exact rest" (period: Period, damping: Damping, 
   }
 
   expect pendulum.sway() == 0
+}
+
+fn widest_sway(take pendulum: Pendulum) -> Int {
+  var widest = 0
+  while not pendulum.is_still() {
+    widest = max(widest, pendulum.sway().abs())
+    pendulum.tick(stuck)
+  }
+
+  widest
+}
+
+type Slight = Int where -300 <= it <= 300
+
+// A swing that's 1000 times as large has peaked long before it can stop dead, so it shows how far
+// the slight one should have gone. The extra micrometre is for rounding.
+test "stopping dead never hides a swing past a limit that a tower may have" (
+  period: Period,
+  damping: Damping,
+  lean: Slight,
+  push: Slight,
+) {
+  start = released(period, damping, lean)
+  slight = Pendulum { ..start, speed: push * start.least_speed / least_swing }
+  large = Pendulum { ..slight, lean: 1000 * slight.lean, speed: 1000 * slight.speed }
+  expect widest_sway(large) / 1000 <= max(widest_sway(slight) + 1, min_limit)
 }

@@ -5,7 +5,7 @@ import ./exhibit { Exhibit }
 import ./pendulum { max_period, min_period }
 import ./quantity { Measure }
 import ./stepping { place_after, time_after }
-import ./tower { Design, max_limit }
+import ./tower { Design, max_limit, min_limit }
 import ./units { Position, Ticks, max_ticks, track_length }
 
 // This is only here so that a slip of the finger doesn't use up all of the memory.
@@ -163,7 +163,7 @@ fn Draft.read_tower(edit self, edit line: Line) {
     match word {
       "period" => design.period = line.amount(word, :time, min_period, max_period)
       "damping" => design.damping = line.amount(word, :share, 1, 100)
-      "limit" => design.limit = line.amount(word, :length, 1, max_limit)
+      "limit" => design.limit = line.amount(word, :length, min_limit, max_limit)
       else => fail line.unexpected("period, damping or limit", word)
     }
   }

@@ -3,6 +3,7 @@ import ./block { Block }
 import ./pendulum { Damping, Pendulum, Period }
 import ./units { metre, millimetre }
 
+pub const min_limit = 1
 pub const max_limit = metre
 
 // What the user chooses for a tower.
@@ -11,7 +12,7 @@ pub data Design {
   block: Size,
   period: Period = 400,
   damping: Damping = 10,
-  limit: Int where 1 <= it <= max_limit = 30 * millimetre,  // it falls if it sways further
+  limit: Int where min_limit <= it <= max_limit = 30 * millimetre,  // it falls if it sways further
 }
 
 pub type Tower {
