@@ -7,8 +7,6 @@ SPEC.md is a brief, so these were decided here. The owner may want them otherwis
 - **What is one slip?** Here it's an unbroken run of milliseconds in which some block is sliding. Two
   distant patches that slide at the same time are one slip.
 - **Do towers push back?** No. They're too light to move a block.
-- **Should a tower's `limit` go below 0.1 mm?** It may now, but so slight a sway stops dead with its
-  block, and can be reported at half its size. Such limits could be refused instead.
 - **How long a row is needed?** Every slip looks at the whole row, so a rough row's time grows with the
   square of its length: 0.2 s for 1,000 blocks and 11 s for 8,000. Far longer ones need a new design.
 

@@ -62,11 +62,11 @@ A script sets the exhibit up, beginning with `blocks`, and then works the crank.
 | `sliding` | 70% | 10% to 99% | Its friction while it slides, as a share of its grip |
 | `period` | 0.4s | 50ms to 5s | The time that a tower takes to sway back and forth |
 | `damping` | 10% | 1% to 100% | How quickly its swaying dies away |
-| `limit` | 30mm | 1um to 1m | It falls if it sways further than this |
+| `limit` | 30mm | 0.2mm to 1m | It falls if it sways further than this |
 
 The units are `um mm cm m km`, `ms s min h d y`, `g kg`, `mN N`, `N/m` and `%`. A row can have a
 million blocks, the track runs 1000 km each way, and a script can last 100 million years. A sway of
-under 0.1 mm stops dead with its block, so a `limit` below that may not fell a tower when it should.
+under 0.1 mm stops dead with its block.
 
 Time goes by the shaking, and not by the years. Ten thousand years of examples/alpine.quake, which is
 115,000 slips, took 3 seconds. A rough row of 10,000 blocks took 26 seconds for 36,000 slips. A rough
@@ -127,7 +127,7 @@ drum, so a mistake there would be in both.
 - That arithmetic, including which pen draws which sway and when the drum turns. The whole outcome is
   compared with that of a separately written model, on short scripts for up to 7 blocks, drawn from
   the whole range of every setting. A sliding block and a swaying tower also agree with the
-  textbook's formulas.
+  textbook's formulas. A swing that stops dead wouldn't have gone on to pass any `limit` by itself.
 - Everything comes to rest after the crank stops, so that the run does end.
 - Reading a script. Drawn exhibits are written out as scripts and read back, and a mistake is blamed
   on its own line, with any kind of line ending.

@@ -4,7 +4,7 @@ import ./drawn
 import ./exhibit { Action }
 import ./model
 import ./script
-import ./tower { Design }
+import ./tower { Design, min_limit }
 import ./units { metre, millimetre, second, year }
 
 fn between(edit rng: random.Rng, low: Int, high: Int) -> Int { low + rng.below(high - low + 1) }
@@ -211,7 +211,7 @@ test "a slip fells the tower that's in tune with it, and only shakes those on it
   towers = [
     Design { name: "Tuned", block: 0, period: 400, limit: 10 * millimetre },
     Design { name: "Squat", block: 0, period: 50, limit: 10 * millimetre },
-    Design { name: "Far", block: 1, period: 400, limit: 1 },
+    Design { name: "Far", block: 1, period: 400, limit: min_limit },
   ]
   blocks = [lone, Settings { grip: 100 * newton }].map(block => Settings { ..block, link: 0 })
   outcome =

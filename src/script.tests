@@ -76,7 +76,7 @@ test complaint {
   "blocks 2\ntower A on 1 period 6s"     => "2: period has to be from 50ms to 5s"
   "blocks 2\ntower A on 1 height 1m"     => "2: expected period, damping or limit, but found 'height'"
   "blocks 2\ntower A on 1 damping 0%"    => "2: damping has to be from 1% to 100%"
-  "blocks 2\ntower A on 1 limit 2m"      => "2: limit has to be from 1um to 1m"
+  "blocks 2\ntower A on 1 limit 2m"      => "2: limit has to be from 200um to 1m"
   "blocks 2\ntower A on 1\ntower A on 2" => "3: there's already a tower called A"
   "blocks 2\ntower \u{1b}[2J on 1"       => "2: that name can't be printed"
   "blocks 2\nwait 1s\ntower A on 1"      => "3: the exhibit has to be set up before it runs, so move this line up"

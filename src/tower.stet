@@ -3,7 +3,8 @@ import ./block { Block }
 import ./pendulum { Damping, Pendulum, Period }
 import ./units { metre, millimetre }
 
-pub const min_limit = 1
+// A swing that stops dead could have reached 0.15 mm, so a limit has to be above that.
+pub const min_limit = millimetre / 5
 pub const max_limit = metre
 
 // What the user chooses for a tower.
