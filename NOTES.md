@@ -1,14 +1,13 @@
 # Notes
 
 ## Open questions
-SPEC.md is a brief, so these were decided here. The owner may want them otherwise.
-- **How fast does the drum turn?** A steady drum would print years of blank paper. This one turns
-  only while something moves, as a triggered strong-motion recorder does.
-- **What is one slip?** Here it's an unbroken run of milliseconds in which some block is sliding. Two
-  distant patches that slide at the same time are one slip.
-- **Do towers push back?** No. They're too light to move a block.
-- **How long a row is needed?** Every slip looks at the whole row, so a rough row's time grows with the
-  square of its length: 0.2 s for 1,000 blocks and 11 s for 8,000. Far longer ones need a new design.
+- **Should slight sways be able to add up?** Each one under 0.1 mm stops dead, so a train of tiny slips
+  in time with a tower never builds up its swing, even with a `limit` that's allowed. With
+  `blocks 1 mass 100g spring 10000N/m grip 0.5N`, `tower Mast on 1 period 50ms damping 1% limit 0.2mm`
+  and `crank 3.2mm over 4.2s`, the mast stands. With 100 times the grip, limit and stroke, it falls.
+  Only a change to the swaying would mend that.
+- **Should shaking have a limit too?** A crank that's brisk enough to keep a block sliding makes one
+  long slip, which never fills the catalog, while the drum's paper keeps growing.
 
 ## Rules that must always hold
 1. A stuck block moves only when its load exceeds its grip, and then it always breaks loose.
@@ -24,6 +23,10 @@ SPEC.md is a brief, so these were decided here. The owner may want them otherwis
    message gives that reason and the right line.
 
 ## Other rules
+- A slip is an unbroken run of milliseconds in which some block is sliding, so distant patches that
+  slide at the same time are one slip.
+- The drum waits while nothing moves.
+- Towers don't push back on their blocks.
 - After the script ends, the crank stays put until everything is at rest, so the last slip is whole.
 - A script with no `crank` or `wait` takes no time.
 - A year is 365 days. A stroke that's given by its speed has its time rounded up to a millisecond.

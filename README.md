@@ -66,7 +66,7 @@ A script sets the exhibit up, beginning with `blocks`, and then works the crank.
 
 The units are `um mm cm m km`, `ms s min h d y`, `g kg`, `mN N`, `N/m` and `%`. A row can have a
 million blocks, the track runs 1000 km each way, and a script can last 100 million years. A sway of
-under 0.1 mm stops dead with its block.
+under 0.1 mm stops dead with its block, so many such sways never add up to a larger one.
 
 Time goes by the shaking, and not by the years. Ten thousand years of examples/alpine.quake, which is
 115,000 slips, took 3 seconds. A rough row of 10,000 blocks took 26 seconds for 36,000 slips. A rough
