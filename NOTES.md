@@ -1,13 +1,7 @@
 # Notes
 
 ## Open questions
-- **Should slight sways be able to add up?** Each one under 0.1 mm stops dead, so a train of tiny slips
-  in time with a tower never builds up its swing, even with a `limit` that's allowed. With
-  `blocks 1 mass 100g spring 10000N/m grip 0.5N`, `tower Mast on 1 period 50ms damping 1% limit 0.2mm`
-  and `crank 3.2mm over 4.2s`, the mast stands. With 100 times the grip, limit and stroke, it falls.
-  Only a change to the swaying would mend that.
-- **Should shaking have a limit too?** A crank that's brisk enough to keep a block sliding makes one
-  long slip, which never fills the catalog, while the drum's paper keeps growing.
+None.
 
 ## Rules that must always hold
 1. A stuck block moves only when its load exceeds its grip, and then it always breaks loose.
@@ -21,6 +15,11 @@
 6. A script is run as written, or refused with the line at fault. No number is silently changed.
 7. A run is stopped only for a reason that stepping through every millisecond would also meet, and the
    message gives that reason and the right line.
+8. Each of a trench's slips is in exactly one line of its log, and the last total is exactly the
+   block's final offset.
+9. The ground's height and every figure in a log are exact, however long the script.
+10. `sediment`, `erode`, `bed` and `sees` never change the traces, the catalog or the layers, and are
+    never blamed for a stopped run. A script without `sediment` prints no log unless it's asked for.
 
 ## Other rules
 - A slip is an unbroken run of milliseconds in which some block is sliding, so distant patches that
@@ -38,6 +37,8 @@
 - A tower's name is one word, and no two towers share one.
 - A sway of under 0.1 mm stops dead once its block is stuck. A seismograph has a period of 0.2 s and
   7% damping.
+- Shaking has no limit. A crank that keeps a block sliding makes one long slip, however much paper
+  that takes.
 - A fallen tower's pen is lifted until it's rebuilt. Its fall is listed under the latest slip in
   which its own block had slid, and its widest sway is counted only up to the fall.
 - If two reasons to stop come in the same millisecond, either may be given.
@@ -45,3 +46,7 @@
   may not show. If some block has more than 12 slips, they're all grouped into at most 8 layers. A
   trench has at most 8 beds, and a backward slip drops its left side.
 - Layers that touch have different textures, unless one slip lies on all 8 textures at once.
+- A log numbers its slips as the catalog does, so "slips 4 to 9" may span some that left its block
+  alone.
+- `sediment 0mm/y` is enough to have the log printed, and `erode` alone isn't.
+- The ground may stand at exactly 1000 km, but no fraction of a micrometre higher.
