@@ -2,7 +2,7 @@
 import random
 import ./block { Settings }
 import ./drum
-import ./exhibit { Action, Exhibit }
+import ./exhibit { Action, Exhibit, Trench, max_resolution }
 import ./pendulum
 import ./tower { Design }
 import ./units { second }
@@ -80,7 +80,11 @@ pub fn exhibit(seed: u32) -> Exhibit {
       limit: amount(edit rng, tower.min_limit, tower.max_limit),
     }),
     pens: List.filled_by(rng.below(3), _ => Size(rng.below(blocks.size))),
-    trenches: List.filled_by(rng.below(3), _ => Size(rng.below(blocks.size))),
+    trenches: List.filled_by(rng.below(3), _ => Trench {
+      block: rng.below(blocks.size),
+      bed: amount(edit rng, 0, max_resolution),
+      sees: amount(edit rng, 0, max_resolution),
+    }),
     drum_turn: amount(edit rng, drum.min_turn, drum.max_turn),
     actions: actions(edit rng, slack(blocks)),
   }

@@ -3,18 +3,28 @@
 import ./block { Settings }
 import ./drum { TurnTicks }
 import ./tower { Design }
-import ./units { Position, Ticks, second }
+import ./units { Position, Ticks, metre, millimetre, second }
 
 pub type StrokeTicks = Ticks where it > 0
 
 // A wait is a turn to where the crank already is.
 pub type Action = turn(to: Position, duration: StrokeTicks) | rebuild
 
+// The finest detail that a crew can make out in a trench.
+pub const max_resolution = 1000 * metre
+pub type Resolution = Int where 0 <= it <= max_resolution
+
+pub data Trench {
+  block: Size,
+  bed: Resolution = millimetre,   // the thinnest that the crew can tell
+  sees: Resolution = millimetre,  // the smallest offset that they notice
+}
+
 pub data Exhibit {
   blocks: List<Settings>,
   towers: List<Design> = [],
-  pens: List<Size> = [],      // the blocks that have a seismograph
-  trenches: List<Size> = [],  // the blocks where one is dug at the end
+  pens: List<Size> = [],        // the blocks that have a seismograph
+  trenches: List<Trench> = [],  // which are dug at the end
   drum_turn: TurnTicks = 6 * second,
   actions: List<Action> = [],
   lines: List<Int> = [],  // the script's line for each action
@@ -29,5 +39,5 @@ pub fn Exhibit.add_action(edit self, action: Action, line: Int) {
 pub spec fn Exhibit.is_placed(self) -> Bool {
   (every design in @towers { design.block < @blocks.size })
     and (every block in @pens { block < @blocks.size })
-    and every block in @trenches { block < @blocks.size }
+    and every trench in @trenches { trench.block < @blocks.size }
 }

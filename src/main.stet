@@ -35,9 +35,9 @@ fn print_report(
       :traces => traces.print(exhibit, outcome.paper, print_line)
       :layers => {
         layers.print(outcome.slips, outcome.offsets, print_line)
-        for block in exhibit.trenches {
+        for site in exhibit.trenches {
           print_line("")
-          trench.print(outcome.slips, block, print_line)
+          trench.print(outcome.slips, site.block, print_line)
         }
       }
       :catalog => listing.print(exhibit, outcome, print_line)

@@ -1,7 +1,7 @@
 // Reads a script, which sets up an exhibit and then works its crank. README.md gives the language.
 import ./block { Settings }
 import ./drum { max_turn, min_turn }
-import ./exhibit { Exhibit }
+import ./exhibit { Exhibit, Trench, max_resolution }
 import ./pendulum { max_period, min_period }
 import ./quantity { Measure }
 import ./stepping { place_after, time_after }
@@ -78,10 +78,7 @@ fn Draft.read(edit self, word: Str, edit line: Line) {
       place = @read_place(edit line)
       @exhibit.pens.push(place)
     }
-    :trench => {
-      place = @read_place(edit line)
-      @exhibit.trenches.push(place)
-    }
+    :trench => @read_trench(edit line)
     :drum => @exhibit.drum_turn = line.amount("a turn of the drum", :time, min_turn, max_turn)
     :rebuild => @exhibit.add_action(:rebuild, line.number)
     :crank => @read_crank(edit line)
@@ -170,6 +167,19 @@ fn Draft.read_tower(edit self, edit line: Line) {
 
   @tower_names.add(name)
   @exhibit.towers.push(design)
+}
+
+fn Draft.read_trench(edit self, edit line: Line) {
+  var trench = Trench { block: @read_place(edit line) }
+  while line.next() is some(word) {
+    match word {
+      "bed" => trench.bed = line.amount(word, :length, 0, max_resolution)
+      "sees" => trench.sees = line.amount(word, :length, 0, max_resolution)
+      else => fail line.unexpected("bed or sees", word)
+    }
+  }
+
+  @exhibit.trenches.push(trench)
 }
 
 fn Draft.read_crank(edit self, edit line: Line) {

@@ -15,6 +15,7 @@ test "a script with every command" {
     pen on 1
     drum 10s
     trench on 2
+    trench on 3 sees 1km bed 5mm bed 0mm
     crank 20cm over 2min
     wait 5s
     rebuild
@@ -27,10 +28,14 @@ test "a script with every command" {
     Design { name: "Hāwea", block: 3, period: 1200, damping: 5, limit: 20_000 },
     Design { name: "Shed", block: 0, period: 400, damping: 10, limit: 30_000 },
   ]
-  expect exhibit.pens == [3, 0] and exhibit.drum_turn == 10 * second and exhibit.trenches == [1]
+  expect exhibit.pens == [3, 0] and exhibit.drum_turn == 10 * second
+  expect exhibit.trenches == [
+    Trench { block: 1, bed: 1000, sees: 1000 },
+    Trench { block: 2, bed: 0, sees: 1_000_000_000 },
+  ]
   expect exhibit.actions
     == [:turn(200_000, 2 * minute), :turn(200_000, 5 * second), :rebuild, :turn(146_000, 2 * year)]
-  expect exhibit.lines == [12, 13, 14, 15]
+  expect exhibit.lines == [13, 14, 15, 16]
 }
 
 test "a script saved on Windows reads the same" {
@@ -83,6 +88,9 @@ test complaint {
   "blocks 2\nwait 1s\npen on 1"          => "3: the exhibit has to be set up before it runs, so move this line up"
   "blocks 2\nwait 1s\ndrum 2s"           => "3: the exhibit has to be set up before it runs, so move this line up"
   "blocks 2\nrebuild\ntrench on 1"       => "3: the exhibit has to be set up before it runs, so move this line up"
+  "blocks 2\ntrench on 1 deep 1m"        => "2: expected bed or sees, but found 'deep'"
+  "blocks 2\ntrench on 1 bed -1um"       => "2: bed has to be from 0km to 1km"
+  "blocks 2\ntrench on 1 sees 1.001km"   => "2: sees has to be from 0km to 1km"
   "blocks 2\nwait 999999999y"            => "2: the wait has to be from 1ms to 100000000y"
   "blocks 2\ncrank 1m at 1mm"            => "2: expected a speed, such as 2mm/s or 27mm/y, but found '1mm'"
   "blocks 2\ndrum 10ms"                  => "2: a turn of the drum has to be from 1s to 1h"
@@ -133,7 +141,12 @@ fn script_for(exhibit: Exhibit, seed: u32) -> List<Text> {
   }
 
   for block in exhibit.pens { lines.push("pen on {block + 1}") }
-  for block in exhibit.trenches { lines.push("\ttrench  on {block + 1}") }
+  for trench in exhibit.trenches {
+    bed = written(edit rng, trench.bed, lengths)
+    sees = written(edit rng, trench.sees, lengths)
+    lines.push("\ttrench  on {trench.block + 1} bed {bed} sees {sees}")
+  }
+
   lines.push("drum {written(edit rng, exhibit.drum_turn, times)}")
   for action in exhibit.actions {
     :turn(to, duration) = action else {
