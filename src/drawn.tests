@@ -3,6 +3,7 @@ import random
 import ./block { Settings }
 import ./drum
 import ./exhibit { Action, Exhibit, Trench, max_resolution }
+import ./ground
 import ./pendulum
 import ./tower { Design }
 import ./units { second }
@@ -51,6 +52,12 @@ fn slack(blocks: [Settings]) -> Int {
   blocks.map(block => block.grip / max(block.spring, 1)).min() else panic("a row isn't empty")
 }
 
+// The fastest rate is 1000 km a year, or 32 mm a second.
+fn ground_action(edit rng: random.Rng) -> Action {
+  if rng.below(3) == 0 { return :erode(amount(edit rng, 1, ground.max_height)) }
+  :sediment(amount(edit rng, 0, ground.max_height))
+}
+
 fn actions(edit rng: random.Rng, slack: Int) -> List<Action> {
   var drawn = List<Action>(), crank = 0
   for _ in 0..rng.below(7) {
@@ -62,6 +69,10 @@ fn actions(edit rng: random.Rng, slack: Int) -> List<Action> {
     if rng.below(4) > 0 { crank += rng.below(5 * slack) - 2 * slack }
     crank = crank.clamp(-units.track_length, units.track_length)
     drawn.push(:turn(crank, amount(edit rng, 1, 20 * second)))
+  }
+
+  for _ in 0..rng.below(5) {
+    drawn.insert(rng.below(drawn.size + 1), ground_action(edit rng))
   }
 
   drawn

@@ -2,13 +2,18 @@
 // from 1 in everything that the user reads or writes.
 import ./block { Settings }
 import ./drum { TurnTicks }
+import ./ground { Micrometres, Rate }
 import ./tower { Design }
 import ./units { Position, Ticks, metre, millimetre, second }
 
 pub type StrokeTicks = Ticks where it > 0
 
-// A wait is a turn to where the crank already is.
-pub type Action = turn(to: Position, duration: StrokeTicks) | rebuild
+// A wait is a turn to where the crank already is. Only a turn takes any time.
+pub type Action =
+  | turn(to: Position, duration: StrokeTicks)
+  | rebuild
+  | sediment(Rate)
+  | erode(depth: Micrometres)
 
 // The finest detail that a crew can make out in a trench.
 pub const max_resolution = 1000 * metre

@@ -131,6 +131,7 @@ pub fn run(exhibit: Exhibit, capacity: Size = max_slips) -> Outcome fails Stop {
         machine.turn(to, duration)
       }
       :rebuild => machine.shaking.rebuild(machine.row.blocks)
+      :sediment(_) | :erode(_) => {}  // Only a trench's log depends on the ground.
     }
   }
 

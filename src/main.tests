@@ -2,6 +2,7 @@
 import random
 import server/scenarios { CommandResult, run_command, start_command }
 import ./drawn
+import ./exhibit { Trench }
 import ./model
 import ./stop { Stop }
 import ./quantity
@@ -155,6 +156,25 @@ test "any exhibit's whole record can be printed" (seed: u32) {
   expect lines.count(line => line.starts_with("TRENCH WALL")) == exhibit.trenches.size
 }
 
+test "the ground and the crew never change the traces, the catalog or the layers" (seed: u32) {
+  exhibit = drawn.exhibit(seed)
+  bare = Exhibit {
+    ..exhibit,
+    trenches: exhibit.trenches.map(site => Trench { block: site.block }),
+    actions: exhibit.actions.filter(action => action is :turn(_, _) | :rebuild),
+  }
+
+  parts: List<Part> = [:traces, :catalog, :layers]
+  expect record(parts, exhibit) == record(parts, bare)
+}
+
+fn record(parts: [Part], exhibit: Exhibit) -> List<Text> {
+  outcome = machine.run(exhibit) catch stop { return ["{stop.reason.message()} in {stop.tick}"] }
+  var lines = List<Text>()
+  print_report(parts, exhibit, outcome, line => lines.push(line))
+  lines
+}
+
 test "a record in which nothing happens" with scenarios {
   expected = """
     PEN TRACES
@@ -194,6 +214,10 @@ test "each way of failing has its message and its exit code" with scenarios {
       == refusal(1, "line 2: the block has to be from 1 to 2")
     expect run_command("", input: "blocks 1 spring 10000N/m\ncrank 1000km over 1ms")
       == refusal(1, "line 2: {too_fast}")
+    too_high =
+      "blocks 1\ntrench on 1\nsediment 1m/y\nwait 1000000y\nerode 1m\nwait 1y\ncrank 1mm over 1s\n"
+    expect run_command("", input: too_high)
+      == refusal(1, "line 7: the ground would rise past 1000km")
     scenarios.write_file("binary", [u8(255)])
     expect run_command("binary") == refusal(1, "line 1: this line isn't UTF-8 text")
     expect run_command("--help").stdout.contains("usage")
@@ -225,10 +249,12 @@ test "a flung block is reported with its reason, and the line of the last crank"
 
 // Lines that take so little time that a block can be flung during any of them, or after them all.
 fn brief_lines(edit rng: random.Rng, longest: Int) -> List<Text> {
-  List.filled_by(rng.below(6), _ => match rng.below(6) {
+  List.filled_by(rng.below(6), _ => match rng.below(8) {
     0 => "rebuild"
     1 => "# a comment"
     2 | 3 => "wait {1 + rng.below(longest)}ms"
+    4 => "sediment {rng.below(9)}mm/s"
+    5 => "erode {1 + rng.below(9)}mm"
     else => "crank -{1 + rng.below(9)}mm over {1 + rng.below(longest)}ms"
   })
 }

@@ -185,6 +185,7 @@ pub fn run(exhibit: Exhibit, capacity: Size = 1_000_000) -> Outcome {
   for i, action in exhibit.actions {
     match action {
       :rebuild => model.rebuild()
+      :sediment(_) | :erode(_) => {}
       :turn(to, duration) => {
         from = model.crank
         if to != from { model.stroke = i }

@@ -1,12 +1,13 @@
 // Reads a script, which sets up an exhibit and then works its crank. README.md gives the language.
 import ./block { Settings }
 import ./drum { max_turn, min_turn }
-import ./exhibit { Exhibit, Trench, max_resolution }
+import ./exhibit { Action, Exhibit, Trench, max_resolution }
+import ./ground { Ground, max_height }
 import ./pendulum { max_period, min_period }
-import ./quantity { Measure }
+import ./quantity { Measure, UnitSize }
 import ./stepping { place_after, time_after }
 import ./tower { Design, max_limit, min_limit }
-import ./units { Position, Ticks, max_ticks, track_length }
+import ./units { Position, Ticks, max_ticks, track_length, year }
 
 // This is only here so that a slip of the finger doesn't use up all of the memory.
 const max_blocks = 1_000_000
@@ -49,14 +50,17 @@ table Command | is_setup: Bool {
   crank       | false
   wait        | false
   rebuild     | false
+  sediment    | false
+  erode       | false
 }
 
-// The exhibit so far, and where its actions leave the crank and the clock.
+// The exhibit so far, and where its actions leave the crank, the clock and the ground.
 type Draft {
   exhibit: Exhibit = Exhibit { blocks: [] },
   tower_names: Set<Text> = Set(),
   crank: Position = 0,
   ticks: Ticks = 0,
+  ground: Ground = Ground {},
 }
   claim @exhibit.is_placed() and @exhibit.lines.size == @exhibit.actions.size
   claim @crank == place_after(@exhibit.actions, @exhibit.actions.size)
@@ -80,11 +84,19 @@ fn Draft.read(edit self, word: Str, edit line: Line) {
     }
     :trench => @read_trench(edit line)
     :drum => @exhibit.drum_turn = line.amount("a turn of the drum", :time, min_turn, max_turn)
-    :rebuild => @exhibit.add_action(:rebuild, line.number)
+    :rebuild => @add_action(line, :rebuild)
     :crank => @read_crank(edit line)
     :wait => {
       duration = line.amount("the wait", :time, 1, max_ticks)
       @add_turn(line, 0, duration)
+    }
+    :sediment => {
+      speed = line.speed(0, max_height)
+      @add_action(line, :sediment(i128(speed.length) * (year / speed.period)))
+    }
+    :erode => {
+      depth = line.amount("the erosion", :length, 1, max_height)
+      @add_action(line, :erode(depth))
     }
   }
 
@@ -196,17 +208,16 @@ fn Draft.read_crank(edit self, edit line: Line) {
 
 // Rounds up to a whole tick, so that the crank is never faster than the script says.
 fn read_time_at_speed(edit line: Line, distance: Int) -> Int {
-  example = "a speed, such as 2mm/s or 27mm/y"
-  word = line.word(example)
-  (length, some(symbol)) = word.cut('/') else fail line.unexpected(example, word)
-  period = quantity.unit_size(:time, symbol) else fail line.unexpected(example, word)
-  step = line.amount_in(length, "the speed's length", :length, 1, track_length)
-  distance.mul_div(period, step, :up) else fail line.too_long()
+  speed = line.speed(1, track_length)
+  distance.mul_div(speed.period, speed.length, :up) else fail line.too_long()
 }
 
 fn Draft.add_turn(edit self, line: Line, distance: Int, duration: Int) {
   // The stroke goes that far from where the last one ended, and only the limits refuse it.
-  claim fails == ((old @crank + distance).abs() > track_length or old @ticks + duration > max_ticks)
+  claim fails
+    == ((old @crank + distance).abs() > track_length
+      or old @ticks + duration > max_ticks
+      or old @ground.height + old @ground.rate * duration > max_height * year)
   claim if succeeds {
     @crank == old @crank + distance
       and @exhibit.actions == old @exhibit.actions + [:turn(@crank, duration)]
@@ -215,9 +226,19 @@ fn Draft.add_turn(edit self, line: Line, distance: Int, duration: Int) {
   to = Position.of(@crank + distance)
     else fail line.mistake("the crank would leave the track, which runs 1000km each way")
   if duration > max_ticks - @ticks { fail line.too_long() }
-  @crank = to
-  @ticks += duration
-  @exhibit.add_action(:turn(to, duration), line.number)
+  @add_action(line, :turn(to, duration))
+}
+
+fn Draft.add_action(edit self, line: Line, action: Action) {
+  proved require if action is :turn(_, duration) { @ticks + duration <= max_ticks }
+
+  @ground = @ground.after(action) else fail line.mistake("the ground would rise past 1000km")
+  if action is :turn(to, duration) {
+    @crank = to
+    @ticks += duration
+  }
+
+  @exhibit.add_action(action, line.number)
 }
 
 // The words of one line, and how many have been read.
@@ -251,6 +272,19 @@ fn Line.amount_in(self, word: Str, name: Str, measure: Measure, low: Int, high: 
 
   if amount < low or amount > high { fail @out_of_range(name, measure, low, high) }
   amount
+}
+
+data Speed { length: Int, period: UnitSize }
+
+// Reads a speed whose length is from `low` to `high`.
+fn Line.speed(edit self, low: Int, high: Int) -> Speed {
+  claim if succeeds { low <= result.length <= high }
+
+  example = "a speed, such as 2mm/s or 27mm/y"
+  word = @word(example)
+  (length, some(symbol)) = word.cut('/') else fail @unexpected(example, word)
+  period = quantity.unit_size(:time, symbol) else fail @unexpected(example, word)
+  Speed { length: @amount_in(length, "the speed's length", :length, low, high), period }
 }
 
 fn Line.mistake(self, message: Str) -> Mistake { Mistake { line: @number, message } }

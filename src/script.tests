@@ -20,6 +20,8 @@ test "a script with every command" {
     wait 5s
     rebuild
     crank -54mm at 27mm/y
+    sediment 2mm/y
+    erode 3cm
     """)
   usual = Settings { mass: 1000, spring: 50, link: 80, grip: 3_000_000, sliding: 60 }
   rough = Settings { ..usual, grip: 5_500_000 }
@@ -33,9 +35,15 @@ test "a script with every command" {
     Trench { block: 1, bed: 1000, sees: 1000 },
     Trench { block: 2, bed: 0, sees: 1_000_000_000 },
   ]
-  expect exhibit.actions
-    == [:turn(200_000, 2 * minute), :turn(200_000, 5 * second), :rebuild, :turn(146_000, 2 * year)]
-  expect exhibit.lines == [13, 14, 15, 16]
+  expect exhibit.actions == [
+    :turn(200_000, 2 * minute),
+    :turn(200_000, 5 * second),
+    :rebuild,
+    :turn(146_000, 2 * year),
+    :sediment(2000),
+    :erode(30_000),
+  ]
+  expect exhibit.lines == [13, 14, 15, 16, 17, 18]
 }
 
 test "a script saved on Windows reads the same" {
@@ -55,6 +63,19 @@ test "a speed that doesn't divide the distance rounds the time up" {
   expect parse("blocks 1\ncrank 1um at 1km/ms").actions == [:turn(1, 1)]
 }
 
+test "a rate of sediment is exact in any unit of time" (length: ground.Micrometres) {
+  (symbol, in_a_year) = each(
+    ("ms", 31_536_000_000),
+    ("s", 31_536_000),
+    ("min", 525_600),
+    ("h", 8760),
+    ("d", 365),
+    ("y", 1),
+  )
+  expect parse("blocks 1\nsediment {length}um/{symbol}").actions
+    == [:sediment(i128(length) * in_a_year)]
+}
+
 fn complaint(text: Str) -> Text {
   _ = parse(text) catch e { return "{e.line}: {e.message}" }
   "accepted"
@@ -66,7 +87,7 @@ test complaint {
   "blocks 0"                             => "1: the number of blocks has to be from 1 to 1000000"
   "blocks"                               => "1: expected a whole number, but the line ended"
   "blocks 2\nblocks 2"                   => "2: there's already a row of blocks"
-  "blocks 2\nspin"                       => "2: expected blocks, block, tower, pen, drum, trench, crank, wait or rebuild, but found 'spin'"
+  "blocks 2\nspin"                       => "2: expected blocks, block, tower, pen, drum, trench, crank, wait, rebuild, sediment or erode, but found 'spin'"
   "blocks 2 weight 1kg"                  => "1: expected mass, spring, link, grip or sliding, but found 'weight'"
   "blocks 2 mass 99g"                    => "1: mass has to be from 100g to 10kg"
   "blocks 2 grip 4"                      => "1: expected a force, such as 4N, but found '4'"
@@ -103,6 +124,23 @@ test complaint {
   "blocks 2\ncrank 1001km over 1y"       => "2: the crank would leave the track, which runs 1000km each way"
   "blocks 2\ncrank 1000km at 1um/y"      => "2: the script would last over 100 million years"
   "blocks 2\nwait 100000000y\nwait 1ms"  => "3: the script would last over 100 million years"
+}
+
+// Each case is what follows `blocks 1` on line 1.
+fn ground_complaint(lines: Str) -> Text { complaint("blocks 1\n{lines}") }
+
+test ground_complaint {
+  "sediment 0mm/y\nwait 100000000y"     => "accepted"
+  "sediment 1000km/ms\nwait 1ms\nerode 1000km\nwait 1ms" => "accepted"
+  "sediment 1000km/ms\nwait 100000000y" => "3: the ground would rise past 1000km"
+  "sediment 1km/s\nwait 1000s\nsediment 1um/y\nwait 1ms" => "5: the ground would rise past 1000km"
+  "sediment 1km/s\ncrank 1001mm at 1mm/s\nerode 1000km" => "3: the ground would rise past 1000km"
+  "sediment -1mm/y"                     => "2: the speed's length has to be from 0km to 1000km"
+  "sediment 2mm"                        => "2: expected a speed, such as 2mm/s or 27mm/y, but found '2mm'"
+  "erode 0mm"                           => "2: the erosion has to be from 1um to 1000km"
+  "erode 1000.001km"                    => "2: the erosion has to be from 1um to 1000km"
+  "sediment 0mm/y\ntrench on 1"         => "3: the exhibit has to be set up before it runs, so move this line up"
+  "erode 1um\npen on 1"                 => "3: the exhibit has to be set up before it runs, so move this line up"
 }
 
 // Writes an amount in one of the units, each of which is a symbol and how many decimal places it
@@ -149,15 +187,17 @@ fn script_for(exhibit: Exhibit, seed: u32) -> List<Text> {
 
   lines.push("drum {written(edit rng, exhibit.drum_turn, times)}")
   for action in exhibit.actions {
-    :turn(to, duration) = action else {
-      lines.push("rebuild")
-      continue
+    match action {
+      :turn(to, duration) => {
+        time = written(edit rng, duration, times)
+        distance = written(edit rng, to - crank, lengths)
+        lines.push(if to == crank { "wait {time}" } else { "crank {distance} over {time}" })
+        crank = to
+      }
+      :rebuild => lines.push("rebuild")
+      :sediment(rate) => lines.push("sediment {written(edit rng, Int(rate), lengths)}/y")
+      :erode(depth) => lines.push("erode {written(edit rng, depth, lengths)}")
     }
-
-    time = written(edit rng, duration, times)
-    distance = written(edit rng, to - crank, lengths)
-    lines.push(if to == crank { "wait {time}" } else { "crank {distance} over {time}" })
-    crank = to
   }
 
   lines
@@ -170,7 +210,9 @@ test "any exhibit that's written as a script reads back the same" (seed: u32) {
   lines = script_for(exhibit, seed)
   if exhibit.pens.is_empty() { exhibit.pens = [(exhibit.blocks.size - 1) / 2] }
   for i, line in lines {
-    if line.cut(' ').0 is "crank" | "wait" | "rebuild" { exhibit.lines.push(i + 1) }
+    if line.cut(' ').0 is "crank" | "wait" | "rebuild" | "sediment" | "erode" {
+      exhibit.lines.push(i + 1)
+    }
   }
 
   expect parse(lines.join(each(line_endings))) == exhibit

@@ -113,7 +113,7 @@ pub spec fn is_true_stop(exhibit: Exhibit, capacity: Int, stop: Stop) -> Bool {
   }
 }
 
-// Whether an action moves the crank, which a wait or a rebuild doesn't.
+// Whether an action moves the crank, which only a `crank` line does.
 pub spec fn is_stroke(actions: [Action], index: Int) -> Bool {
   0 <= index < actions.size and place_after(actions, index + 1) != place_after(actions, index)
 }
