@@ -34,3 +34,56 @@ fn Ground.raised_for(self, ticks: Ticks) -> Ground? {
   if ticks > 0 and @rate > (max_grains - @height) / ticks { return none }
   Ground { ..self, height: @height + @rate * ticks }
 }
+
+fn micrometres(height: Grains) -> Micrometres { Int(height / grains_per_micrometre) }
+
+// What's left of the ground's history when the script ends.
+pub data Strata {
+  end: Ticks,
+  surface: Micrometres,
+  levels: List<Micrometres>,  // for each tick that was asked about
+}
+
+// A tick's level is the lowest that the ground stands from then on.
+pub fn strata(actions: [Action], ticks: [Int]) -> Strata {
+  stages = stages_of(actions)
+  lows = lows_of(stages)
+  last = stages[stages.size - 1]
+  Strata {
+    end: last.tick,
+    surface: micrometres(last.ground.height),
+    levels: ticks.map(tick => level_at(stages, lows, tick)),
+  }
+}
+
+// The ground between two actions.
+data Stage { tick: Ticks, ground: Ground }
+
+// Returns the stage at the start, and the one after each action.
+fn stages_of(actions: [Action]) -> List<Stage> {
+  var stage = Stage { tick: 0, ground: Ground {} }
+  var stages: List<Stage> = [stage]
+  for action in actions {
+    stage.ground = stage.ground.after(action) else panic("such a script is refused")
+    if action is :turn(_, duration) { stage.tick += duration }
+    stages.push(stage)
+  }
+
+  stages
+}
+
+// Returns the least height from each stage on.
+fn lows_of(stages: [Stage]) -> List<Grains> {
+  var lows = stages.map(stage => stage.ground.height)
+  for i in reverse 1..lows.size { lows[i - 1] = min(lows[i - 1], lows[i]) }
+  lows
+}
+
+// The ground only rises between stages, so it's lowest in this tick or at a later stage.
+fn level_at(stages: [Stage], lows: [Grains], tick: Int) -> Micrometres {
+  next = stages.partition_point(stage => stage.tick <= tick)
+  if next == stages.size { return micrometres(lows[next - 1]) }
+  stage = stages[next - 1]
+  height = stage.ground.height + stage.ground.rate * (tick - stage.tick)
+  micrometres(min(height, lows[next]))
+}
