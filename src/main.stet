@@ -12,8 +12,9 @@ import ./machine { Outcome }
 import ./script
 import ./traces
 import ./trench
+import ./trench_log
 
-type Part = traces | catalog | layers
+type Part = traces | catalog | layers | log
 
 // Cranks a row of spring-linked blocks until they slip, and prints the record.
 data Options {
@@ -41,8 +42,16 @@ fn print_report(
         }
       }
       :catalog => listing.print(exhibit, outcome, print_line)
+      :log => trench_log.print(exhibit, outcome.slips, print_line)
     }
   }
+}
+
+// The log is left out of a script that lays no sediment, unless it's asked for.
+fn parts_to_print(only: Part?, exhibit: Exhibit) -> List<Part> {
+  if only is some(part) { return [part] }
+  has_sediment = exhibit.actions.any(action => action is :sediment(_))
+  Part.all.filter(part => part is not :log or has_sediment)
 }
 
 // Prints the message on standard error, with any control characters escaped, and returns the code.
@@ -61,7 +70,7 @@ fn main() -> u8 {
     return complain(1, "line {exhibit.lines[stop.stroke]}: {stop.reason.message()}")
   }
 
-  parts = Part.all.filter(part => options.only is none or options.only == part)
+  parts = parts_to_print(options.only, exhibit)
   io.with_stdout(add => print_report(parts, exhibit, outcome, line => add("{line}\n"))) catch e {
     return complain(3, "the output is incomplete: {e.text()}")
   }

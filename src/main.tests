@@ -142,8 +142,26 @@ const talk_record: Str = embed "../test/expected/talk.txt"
 test "the talk's whole record" with scenarios {
   with_tool(() => {
     expect run_command("", input: talk) == CommandResult { stdout: talk_record }
-    parts = Part.all.map(part => run_command("--only {part.name}", input: talk).stdout)
+    parts =
+      ["traces", "catalog", "layers"].map(part => run_command("--only {part}", input: talk).stdout)
     expect parts.join("\n") == talk_record
+  })
+}
+
+test "the log comes last if there's a sediment line, and otherwise only when asked" with scenarios {
+  with_tool(() => {
+    log = run_command("--only log", input: talk).stdout
+    expect log.starts_with("TRENCH LOG AT BLOCK 5\n")
+    expect run_command("", input: "{talk}erode 1mm\n").stdout == talk_record
+    expect run_command("", input: "{talk}sediment 0mm/y\n").stdout == "{talk_record}\n{log}"
+  })
+}
+
+test "with no trench, the log says so" with scenarios {
+  with_tool(() => {
+    expect run_command("lone --only log") == CommandResult { stdout: "No trench was dug.\n" }
+    expect run_command("", input: "blocks 1\nsediment 1mm/y").stdout
+      .ends_with("began.\n\nNo trench was dug.\n")
   })
 }
 
@@ -154,6 +172,7 @@ test "any exhibit's whole record can be printed" (seed: u32) {
   print_report(Part.all, exhibit, outcome, line => lines.push(line))
   expect lines.count(line => line.starts_with("Slip ")) == outcome.slips.size
   expect lines.count(line => line.starts_with("TRENCH WALL")) == exhibit.trenches.size
+  expect lines.count(line => line.starts_with("TRENCH LOG")) == exhibit.trenches.size
 }
 
 test "the ground and the crew never change the traces, the catalog or the layers" (seed: u32) {

@@ -1,0 +1,153 @@
+import ./machine
+import ./script
+
+fn logged(text: Str) -> Text {
+  exhibit = script.parse(text)
+  var lines = List<Text>()
+  print(exhibit, machine.run(exhibit).slips, line => lines.push(line))
+  lines.join("\n")
+}
+
+test "a small slip is missed, and two close ones merge" {
+  text = """
+    blocks 2 link 30N/m
+    block 2 grip 7N
+    trench on 1 bed 2mm sees 30mm
+    sediment 2mm/y
+    crank 250mm at 27mm/y
+    """
+  expect logged(text) == """
+    TRENCH LOG AT BLOCK 1
+    The crew can tell a bed of 2.000 mm, and sees an offset of 30.000 mm.
+
+    Event 1: 2.570 mm down, 1y 104d 00:55:28.000 ago, offset 64.043 mm, total 64.043 mm, slips 4 to 5
+    Event 2: 6.948 mm down, 3y 172d 22:17:36.000 ago, offset 43.298 mm, total 107.341 mm, slip 3
+    Event 3: 10.864 mm down, 5y 157d 16:58:08.000 ago, offset 50.795 mm, total 158.136 mm, slip 2
+    Missed: 13.580 mm down, 6y 288d 09:22:24.000 ago, offset 26.667 mm, total 184.803 mm, slip 1
+    """
+}
+
+test "slips merge where no sediment fell, and where it was eroded" {
+  text = """
+    blocks 1
+    trench on 1
+    sediment 4mm/y
+    crank 120mm at 20mm/y
+    sediment 0mm/y
+    crank 80mm at 20mm/y
+    sediment 10mm/y
+    crank 120mm at 20mm/y
+    erode 30mm
+    wait 300y
+    """
+  expect logged(text) == """
+    TRENCH LOG AT BLOCK 1
+    The crew can tell a bed of 1.000 mm, and sees an offset of 1.000 mm.
+
+    Event 1: 3000.000 mm down, 300y 243d 05:13:33.600 ago, offset 80.002 mm, total 80.002 mm, slips 6 to 7
+    Event 2: 3016.665 mm down, 304y 243d 06:06:07.200 ago, offset 40.001 mm, total 120.003 mm, slip 5
+    Event 3: 3030.000 mm down, 306y 243d 06:32:24.000 ago, offset 80.002 mm, total 200.005 mm, slips 3 to 4
+    Event 4: 3032.667 mm down, 310y 243d 07:24:57.600 ago, offset 40.001 mm, total 240.006 mm, slip 2
+    Event 5: 3040.667 mm down, 312y 243d 07:51:14.400 ago, offset 40.001 mm, total 280.007 mm, slip 1
+    """
+}
+
+test "each trench has its own log, and both settings are exact to the micrometre" {
+  text = """
+    blocks 1
+    trench on 1 bed 40.288mm sees 40.288mm
+    trench on 1 bed 40.289mm
+    trench on 1 bed 0mm sees 40.289mm
+    sediment 1mm/s
+    crank 150mm over 150s
+    """
+  expect logged(text) == """
+    TRENCH LOG AT BLOCK 1
+    The crew can tell a bed of 40.288 mm, and sees an offset of 40.288 mm.
+
+    Event 1: 2.757 mm down, 00:00:02.757 ago, offset 40.288 mm, total 40.288 mm, slip 3
+    Event 2: 43.045 mm down, 00:00:43.045 ago, offset 40.288 mm, total 80.576 mm, slip 2
+    Event 3: 83.333 mm down, 00:01:23.333 ago, offset 40.288 mm, total 120.864 mm, slip 1
+
+    TRENCH LOG AT BLOCK 1
+    The crew can tell a bed of 40.289 mm, and sees an offset of 1.000 mm.
+
+    Event 1: 2.757 mm down, 00:00:02.757 ago, offset 120.864 mm, total 120.864 mm, slips 1 to 3
+
+    TRENCH LOG AT BLOCK 1
+    The crew can tell a bed of 0.000 mm, and sees an offset of 40.289 mm.
+
+    Missed: 2.757 mm down, 00:00:02.757 ago, offset 40.288 mm, total 40.288 mm, slip 3
+    Missed: 43.045 mm down, 00:00:43.045 ago, offset 40.288 mm, total 80.576 mm, slip 2
+    Missed: 83.333 mm down, 00:01:23.333 ago, offset 40.288 mm, total 120.864 mm, slip 1
+    """
+}
+
+test "backward slips, slips that cancel, and a block that never moved" {
+  text = """
+    blocks 2 link 0N/m
+    block 2 grip 100N
+    trench on 1
+    trench on 2
+    crank 70mm over 1y
+    crank -100mm over 1y
+    sediment 5mm/y
+    wait 1y
+    crank -80mm over 4y
+    """
+  expect logged(text) == """
+    TRENCH LOG AT BLOCK 1
+    The crew can tell a bed of 1.000 mm, and sees an offset of 1.000 mm.
+
+    Event 1: 0.833 mm down, 60d 19:24:57.600 ago, offset -40.001 mm, total -40.001 mm, slip 4
+    Event 2: 10.834 mm down, 2y 60d 19:51:14.400 ago, offset -40.001 mm, total -80.002 mm, slip 3
+    Missed: 25.000 mm down, 5y 12d 04:03:30.240 ago, offset 0.000 mm, total -80.002 mm, slips 1 to 2
+
+    TRENCH LOG AT BLOCK 2
+    The crew can tell a bed of 1.000 mm, and sees an offset of 1.000 mm.
+
+    Nothing slipped here.
+    """
+}
+
+test "fractions of a micrometre add up, after erosion to 0" {
+  text = """
+    blocks 1
+    trench on 1 bed 1um
+    sediment 1m/y
+    crank 70mm over 1y
+    erode 5m
+    sediment 1um/y
+    wait 0.6y
+    wait 0.6y
+    crank 40mm over 1d
+    wait 0.6y
+    wait 0.6y
+    wait 0.6y
+    """
+  expect logged(text) == """
+    TRENCH LOG AT BLOCK 1
+    The crew can tell a bed of 0.001 mm, and sees an offset of 1.000 mm.
+
+    Event 1: 0.002 mm down, 1y 292d 01:59:57.120 ago, offset 40.001 mm, total 40.001 mm, slip 2
+    Event 2: 0.003 mm down, 3y 18d 09:06:04.114 ago, offset 40.001 mm, total 80.002 mm, slip 1
+    """
+}
+
+test "the figures are exact over 99 million years" {
+  text = """
+    blocks 1
+    trench on 1
+    sediment 10mm/y
+    crank 110mm over 1min
+    wait 99000000y
+    crank 80mm over 1h
+    """
+  expect logged(text) == """
+    TRENCH LOG AT BLOCK 1
+    The crew can tell a bed of 1.000 mm, and sees an offset of 1.000 mm.
+
+    Event 1: 0.000 mm down, 00:01:42.240 ago, offset 80.012 mm, total 80.012 mm, slips 3 to 4
+    Event 2: 990000000.001 mm down, 99000000y 0d 01:00:01.530 ago, offset 81.055 mm, total 161.067 mm, slips 1 to 2
+    """
+}
