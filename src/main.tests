@@ -170,7 +170,8 @@ test "any exhibit's whole record can be printed" (seed: u32) {
   outcome = machine.run(exhibit) catch _ { return }
   var lines = List<Text>()
   print_report(Part.all, exhibit, outcome, line => lines.push(line))
-  expect lines.count(line => line.starts_with("Slip ")) == outcome.slips.size
+  expect lines.count(line => line.starts_with("Slip ") and not line.starts_with("Slip rate"))
+    == outcome.slips.size
   expect lines.count(line => line.starts_with("TRENCH WALL")) == exhibit.trenches.size
   expect lines.count(line => line.starts_with("TRENCH LOG")) == exhibit.trenches.size
 }
@@ -217,6 +218,46 @@ test "a record in which nothing happens" with scenarios {
 
     """
   input = "blocks 2\ntower Hut on 1\ntrench on 2\ncrank 1mm over 1000y"
+  with_tool(() => {
+    expect run_command("", input: input) == CommandResult { stdout: expected }
+  })
+}
+
+test "a script that takes no time has a log with no slip rate" with scenarios {
+  expected = """
+    PEN TRACES
+    Nothing slipped, so the drum never turned.
+
+    CATALOG OF SLIPS
+    Movements are in mm, and [3] is block 3.
+
+    Nothing slipped.
+
+    Final offsets at 00:00:00.000, crank 0.000 mm
+       [1]    0.000
+
+    LAYERS OF OFFSET
+    Every block is where it began.
+
+    TRENCH WALL AT BLOCK 1
+    This block never moved, so the ground is unbroken.
+
+    TRENCH LOG AT BLOCK 1
+    The crew can tell a bed of 1.000 mm, and sees an offset of 1.000 mm.
+
+    Nothing slipped here.
+
+                                     What happened              The trench shows
+    Earthquakes                                  0                             0
+    Since the last                               -                             -
+    Mean interval                                -                             -
+    Shortest                                     -                             -
+    Longest                                      -                             -
+    Spread                                       -                             -
+    Slip rate, mm/y                              -                             -
+
+    """
+  input = "blocks 1\ntrench on 1\nsediment 1mm/y\n"
   with_tool(() => {
     expect run_command("", input: input) == CommandResult { stdout: expected }
   })

@@ -87,6 +87,12 @@ pub fn thousandths(amount: Int) -> Text {
   "{sign}{(amount / 1000).abs()}.{(amount % 1000).abs().zero_pad(3)}"
 }
 
+// The same, for an amount that may not fit in an Int. It's too slow for the catalog to use.
+pub fn wide_thousandths(amount: i128) -> Text {
+  sign = if amount < 0 { "-" } else { "" }
+  "{sign}{(amount / 1000).abs()}.{Int(amount % 1000).abs().zero_pad(3)}"
+}
+
 // Writes the time since the start, as in "2y 31d 04:05:06.789".
 pub fn clock(tick: Int) -> Text {
   years = if tick >= year { "{tick / year}y " } else { "" }

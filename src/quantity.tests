@@ -37,6 +37,12 @@ test thousandths {
   12_340 => "12.340"
 }
 
+test wide_thousandths {
+  0                               => "0.000"
+  -7                              => "-0.007"
+  -31_536_000_000_000_000_000_001 => "-31536000000000000000.001"
+}
+
 test clock {
   0                   => "00:00:00.000"
   day - 1             => "23:59:59.999"

@@ -3,6 +3,8 @@
 import ./catalog { Slip }
 import ./exhibit { Resolution, Trench }
 import ./ground { Micrometres }
+import ./recurrence { Figures }
+import ./units { Ticks }
 
 // One of a trench's slips. `slip` is its number in the catalog, which counts from 1.
 pub data Rupture { slip: Int, tick: Int, level: Micrometres, distance: Int }
@@ -21,6 +23,18 @@ pub fn read(trench: Trench, slips: [Slip], levels: [Micrometres]) -> Reading {
 
   ruptures = ruptures_at(trench.block, slips, levels)
   Reading { groups: groups_of(ruptures, trench.bed, trench.sees), ruptures }
+}
+
+pub fn Reading.what_happened(self, script_end: Ticks) -> Figures {
+  offset = @ruptures.sum(rupture => rupture.distance)
+  recurrence.figures(@ruptures.map(rupture => rupture.tick), offset, script_end)
+}
+
+// The crew dates an event by its last slip.
+pub fn Reading.what_shows(self, script_end: Ticks) -> Figures {
+  events = @groups.filter(group => group.is_event).reversed()
+  ticks = events.map(event => @ruptures[event.end - 1].tick)
+  recurrence.figures(ticks, events.sum(event => event.offset), script_end)
 }
 
 fn ruptures_at(block: Size, slips: [Slip], levels: [Micrometres]) -> List<Rupture> {

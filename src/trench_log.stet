@@ -1,10 +1,14 @@
-// Prints each trench's log, which is what a crew would read in its wall.
+// Prints each trench's log: what a crew would read in its wall, beside what happened.
 import ./catalog { Slip }
 import ./exhibit { Exhibit, Trench }
 import ./ground { Strata }
 import ./layers { slip_range }
-import ./quantity { clock, thousandths }
+import ./quantity { clock, thousandths, wide_thousandths }
 import ./reading { Reading }
+import ./recurrence { Figures }
+
+const label_width = 16
+const column_width = 30
 
 pub fn print<E>(exhibit: Exhibit, slips: [Slip], print_line: fn(Str) fails E) {
   if exhibit.trenches.is_empty() {
@@ -19,6 +23,8 @@ pub fn print<E>(exhibit: Exhibit, slips: [Slip], print_line: fn(Str) fails E) {
     print_heading(trench, print_line)
     print_line("")
     print_groups(found, strata, print_line)
+    print_line("")
+    print_table(found.what_happened(strata.end), found.what_shows(strata.end), print_line)
   }
 }
 
@@ -44,4 +50,39 @@ fn print_groups<E>(found: Reading, strata: Strata, print_line: fn(Str) fails E) 
         + "total {thousandths(group.total)} mm, {slip_range(first.slip, last.slip)}"
     )
   }
+}
+
+table Figure | label: Str {
+  count      | "Earthquakes"
+  since_last | "Since the last"
+  mean       | "Mean interval"
+  shortest   | "Shortest"
+  longest    | "Longest"
+  spread     | "Spread"
+  slip_rate  | "Slip rate, mm/y"
+}
+
+fn print_table<E>(happened: Figures, shown: Figures, print_line: fn(Str) fails E) {
+  print_line(table_row("", "What happened", "The trench shows"))
+  for figure in Figure.all {
+    print_line(table_row(figure.label, cell(happened, figure), cell(shown, figure)))
+  }
+}
+
+fn table_row(label: Str, left: Str, right: Str) -> Text {
+  label.pad_end(label_width) + left.pad_start(column_width) + right.pad_start(column_width)
+}
+
+fn cell(figures: Figures, figure: Figure) -> Text {
+  text: Text? = match figure {
+    :count => "{figures.count}"
+    :since_last => figures.since_last.map(clock)
+    :mean => figures.mean.map(clock)
+    :shortest => figures.shortest.map(clock)
+    :longest => figures.longest.map(clock)
+    :spread => figures.spread.map(percent => "{percent}%")
+    :slip_rate => figures.slip_rate.map(wide_thousandths)
+  }
+
+  text else "-"
 }

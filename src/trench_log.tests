@@ -24,6 +24,15 @@ test "a small slip is missed, and two close ones merge" {
     Event 2: 6.948 mm down, 3y 172d 22:17:36.000 ago, offset 43.298 mm, total 107.341 mm, slip 3
     Event 3: 10.864 mm down, 5y 157d 16:58:08.000 ago, offset 50.795 mm, total 158.136 mm, slip 2
     Missed: 13.580 mm down, 6y 288d 09:22:24.000 ago, offset 26.667 mm, total 184.803 mm, slip 1
+
+                                     What happened              The trench shows
+    Earthquakes                                  5                             3
+    Since the last            1y 104d 00:55:28.000          1y 104d 00:55:28.000
+    Mean interval             1y 137d 08:06:44.000           2y 26d 20:01:20.000
+    Shortest                     337d 05:54:56.000          1y 349d 18:40:32.000
+    Longest                   1y 349d 18:40:32.000           2y 68d 21:22:08.000
+    Spread                                     31%                            7%
+    Slip rate, mm/y                         19.958                        17.078
     """
 }
 
@@ -49,6 +58,15 @@ test "slips merge where no sediment fell, and where it was eroded" {
     Event 3: 3030.000 mm down, 306y 243d 06:32:24.000 ago, offset 80.002 mm, total 200.005 mm, slips 3 to 4
     Event 4: 3032.667 mm down, 310y 243d 07:24:57.600 ago, offset 40.001 mm, total 240.006 mm, slip 2
     Event 5: 3040.667 mm down, 312y 243d 07:51:14.400 ago, offset 40.001 mm, total 280.007 mm, slip 1
+
+                                     What happened              The trench shows
+    Earthquakes                                  7                             5
+    Since the last          300y 243d 05:13:33.600        300y 243d 05:13:33.600
+    Mean interval               2y 0d 00:26:16.800            3y 0d 00:39:25.200
+    Shortest                    2y 0d 00:26:16.800            2y 0d 00:26:16.800
+    Longest                     2y 0d 00:26:16.800            4y 0d 00:52:33.600
+    Spread                                      0%                           38%
+    Slip rate, mm/y                          0.886                         0.886
     """
 }
 
@@ -69,10 +87,28 @@ test "each trench has its own log, and both settings are exact to the micrometre
     Event 2: 43.045 mm down, 00:00:43.045 ago, offset 40.288 mm, total 80.576 mm, slip 2
     Event 3: 83.333 mm down, 00:01:23.333 ago, offset 40.288 mm, total 120.864 mm, slip 1
 
+                                     What happened              The trench shows
+    Earthquakes                                  3                             3
+    Since the last                    00:00:02.757                  00:00:02.757
+    Mean interval                     00:00:40.288                  00:00:40.288
+    Shortest                          00:00:40.288                  00:00:40.288
+    Longest                           00:00:40.288                  00:00:40.288
+    Spread                                      0%                            0%
+    Slip rate, mm/y                   25410447.360                  25410447.360
+
     TRENCH LOG AT BLOCK 1
     The crew can tell a bed of 40.289 mm, and sees an offset of 1.000 mm.
 
     Event 1: 2.757 mm down, 00:00:02.757 ago, offset 120.864 mm, total 120.864 mm, slips 1 to 3
+
+                                     What happened              The trench shows
+    Earthquakes                                  3                             1
+    Since the last                    00:00:02.757                  00:00:02.757
+    Mean interval                     00:00:40.288                             -
+    Shortest                          00:00:40.288                             -
+    Longest                           00:00:40.288                             -
+    Spread                                      0%                             -
+    Slip rate, mm/y                   25410447.360                  25410447.360
 
     TRENCH LOG AT BLOCK 1
     The crew can tell a bed of 0.000 mm, and sees an offset of 40.289 mm.
@@ -80,6 +116,15 @@ test "each trench has its own log, and both settings are exact to the micrometre
     Missed: 2.757 mm down, 00:00:02.757 ago, offset 40.288 mm, total 40.288 mm, slip 3
     Missed: 43.045 mm down, 00:00:43.045 ago, offset 40.288 mm, total 80.576 mm, slip 2
     Missed: 83.333 mm down, 00:01:23.333 ago, offset 40.288 mm, total 120.864 mm, slip 1
+
+                                     What happened              The trench shows
+    Earthquakes                                  3                             0
+    Since the last                    00:00:02.757                             -
+    Mean interval                     00:00:40.288                             -
+    Shortest                          00:00:40.288                             -
+    Longest                           00:00:40.288                             -
+    Spread                                      0%                             -
+    Slip rate, mm/y                   25410447.360                         0.000
     """
 }
 
@@ -103,10 +148,28 @@ test "backward slips, slips that cancel, and a block that never moved" {
     Event 2: 10.834 mm down, 2y 60d 19:51:14.400 ago, offset -40.001 mm, total -80.002 mm, slip 3
     Missed: 25.000 mm down, 5y 12d 04:03:30.240 ago, offset 0.000 mm, total -80.002 mm, slips 1 to 2
 
+                                     What happened              The trench shows
+    Earthquakes                                  4                             2
+    Since the last                60d 19:24:57.600              60d 19:24:57.600
+    Mean interval             1y 350d 12:33:42.171            2y 0d 00:26:16.800
+    Shortest                    1y 5d 05:02:33.874            2y 0d 00:26:16.800
+    Longest                   2y 316d 08:12:15.840            2y 0d 00:26:16.800
+    Spread                                     47%                             -
+    Slip rate, mm/y                        -11.428                       -11.428
+
     TRENCH LOG AT BLOCK 2
     The crew can tell a bed of 1.000 mm, and sees an offset of 1.000 mm.
 
     Nothing slipped here.
+
+                                     What happened              The trench shows
+    Earthquakes                                  0                             0
+    Since the last                               -                             -
+    Mean interval                                -                             -
+    Shortest                                     -                             -
+    Longest                                      -                             -
+    Spread                                       -                             -
+    Slip rate, mm/y                          0.000                         0.000
     """
 }
 
@@ -131,6 +194,15 @@ test "fractions of a micrometre add up, after erosion to 0" {
 
     Event 1: 0.002 mm down, 1y 292d 01:59:57.120 ago, offset 40.001 mm, total 40.001 mm, slip 2
     Event 2: 0.003 mm down, 3y 18d 09:06:04.114 ago, offset 40.001 mm, total 80.002 mm, slip 1
+
+                                     What happened              The trench shows
+    Earthquakes                                  2                             2
+    Since the last            1y 292d 01:59:57.120          1y 292d 01:59:57.120
+    Mean interval              1y 91d 07:06:06.994           1y 91d 07:06:06.994
+    Shortest                   1y 91d 07:06:06.994           1y 91d 07:06:06.994
+    Longest                    1y 91d 07:06:06.994           1y 91d 07:06:06.994
+    Spread                                       -                             -
+    Slip rate, mm/y                         19.986                        19.986
     """
 }
 
@@ -149,5 +221,14 @@ test "the figures are exact over 99 million years" {
 
     Event 1: 0.000 mm down, 00:01:42.240 ago, offset 80.012 mm, total 80.012 mm, slips 3 to 4
     Event 2: 990000000.001 mm down, 99000000y 0d 01:00:01.530 ago, offset 81.055 mm, total 161.067 mm, slips 1 to 2
+
+                                     What happened              The trench shows
+    Earthquakes                                  4                             2
+    Since the last                    00:01:42.240                  00:01:42.240
+    Mean interval        33000000y 0d 00:19:33.798     99000000y 0d 00:58:19.290
+    Shortest                          00:00:22.106     99000000y 0d 00:58:19.290
+    Longest              99000000y 0d 00:28:19.020     99000000y 0d 00:58:19.290
+    Spread                                    173%                             -
+    Slip rate, mm/y                          0.000                         0.000
     """
 }
