@@ -1,5 +1,11 @@
+import random
+import ./block { Settings }
+import ./drawn
+import ./exhibit { Action }
+import ./log_model
 import ./machine
 import ./script
+import ./units { millimetre, second, year }
 
 fn logged(text: Str) -> Text {
   exhibit = script.parse(text)
@@ -231,4 +237,67 @@ test "the figures are exact over 99 million years" {
     Spread                                    173%                             -
     Slip rate, mm/y                          0.000                         0.000
     """
+}
+
+// Checks each trench's log against the model's, and returns all of their lines.
+fn checked_log(exhibit: Exhibit) -> List<Text> {
+  outcome = machine.run(exhibit) catch _ { return [] }
+  exhibit.trenches.flat_map(trench => {
+    var printed = List<Text>()
+    print(Exhibit { ..exhibit, trenches: [trench] }, outcome.slips, line => {
+      if not line.is_empty() { printed.push(line.words().list().join(" ")) }
+    })
+
+    expect printed[2..] == log_model.log(exhibit, outcome.slips, trench)
+    if printed.last_where(line => line.contains("total")) is some(oldest) {
+      expect oldest.contains("total {thousandths(outcome.offsets[trench.block])} mm")
+    } else {
+      expect outcome.offsets[trench.block] == 0
+    }
+
+    printed
+  })
+}
+
+test "any exhibit's log is what the model gives" (seed: u32) {
+  _ = checked_log(drawn.exhibit(seed))
+}
+
+// A row that slips often, under beds and offsets that are close to what the crew can make out.
+fn close_exhibit(seed: u32) -> Exhibit {
+  var rng = random.new(seed), actions = List<Action>(), crank = 0
+  for _ in 0..8 {
+    if rng.below(2) == 0 { actions.push(:sediment(rng.below(3 * year))) }
+    crank += rng.below(9 * millimetre) - 3 * millimetre
+    actions.push(:turn(crank, 1 + rng.below(2 * second)))
+    if rng.below(3) == 0 { actions.push(:erode(1 + rng.below(2 * millimetre))) }
+  }
+
+  Exhibit {
+    blocks: List.filled_by(3, _ => Settings {
+      spring: 3000,
+      link: 1000,
+      grip: 2_000_000 + rng.below(4_000_000),
+    }),
+    trenches: List.filled_by(3, block => Trench {
+      block,
+      bed: rng.below(500),
+      sees: rng.below(4 * millimetre),
+    }),
+    actions,
+  }
+}
+
+test "so is the log of a busy row" (seed: u32) { _ = checked_log(close_exhibit(seed)) }
+
+test "those logs have events and missed slips, merged or alone, in both directions" {
+  var kinds = Set<(Bool, Bool, Bool)>()
+  for seed in 0..10 {
+    for line in checked_log(close_exhibit(u32(seed))) {
+      if not line.contains(" mm down") { continue }
+      kinds.add((line.starts_with("Event"), line.contains("slips"), line.contains("offset -")))
+    }
+  }
+
+  expect kinds.size == 8
 }
