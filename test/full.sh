@@ -13,7 +13,7 @@ crank 51um at 27mm/y
 crank 1mm over 1s
 END
 echo 'quake: line 4: the catalog is full at 1000000 slips, with the crank at 32000.051 mm' > message
-for only in '' '--only traces' '--only catalog' '--only layers'; do
+for only in '' '--only traces' '--only catalog' '--only layers' '--only log'; do
   code=0
   "$PROGRAM" overfull $only > out 2> err || code=$?
   if [ "$code" != 1 ] || [ -s out ] || ! cmp -s err message; then
