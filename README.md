@@ -8,9 +8,11 @@ So the crank can turn at a hand's pace, or at the Alpine Fault's 27 mm a year.
     stet build
     tmp/main examples/talk.quake
     tmp/main examples/alpine.quake --only layers
+    tmp/main examples/trench.quake --only log
     printf 'blocks 1\ncrank 2m at 27mm/y\n' | tmp/main --only catalog
 
-It prints three parts, and `--only` chooses one. The terminal's font needs Braille characters.
+It prints three parts, and a fourth if the script has a `sediment` line. `--only` chooses any one of
+the four. The terminal's font needs Braille characters.
 [test/expected/talk.txt](test/expected/talk.txt) is a whole record.
 
 **traces** is the drum's paper, with the start of each slip marked along the top, and numbered where
@@ -31,7 +33,10 @@ there's room.
        Chimney fell, 0.283 s after the slip began
 
 **layers** stacks each block's slips up to its final offset, and draws the wall of any trench, where
-the older beds are offset further than the younger ones.
+the older beds are offset further than the younger ones. That picture doesn't depend on the
+sediment, or on what the crew can see.
+
+**log** is what a crew would read in each trench, beside what happened. See [Trench logs](#trench-logs).
 
 It exits with 1 for a mistake in the script or a run that was stopped, 2 for a wrong option or a file
 that can't be read, and 3 if output was lost.
@@ -47,11 +52,15 @@ A script sets the exhibit up, beginning with `blocks`, and then works the crank.
 | `tower Chimney on 3 period 0.4s` | Stands a tower on a block, with its own pen and any tower settings |
 | `pen on 4` | Puts a seismograph on a block. If there's none, the middle block gets one |
 | `drum 4s` | Sets the time for a turn of the drum, from 1s to 1h. It's 6s otherwise |
-| `trench on 5` | Digs a trench at a block when the run is over |
+| `trench on 5 bed 2mm` | Digs a trench at a block when the run is over, with any trench settings |
 | `crank 90mm over 2min` | Turns the crank steadily. A negative distance turns it back |
 | `crank 1m at 27mm/y` | The same, at a given speed |
 | `wait 10s` | Holds the crank still |
 | `rebuild` | Stands the fallen towers up again |
+| `sediment 2mm/y` | Raises the ground steadily, until the next such line or the script's end. It may be zero, as it is at first |
+| `erode 30mm` | Lowers the ground at once, by 1um to 1000km, but never below 0 |
+
+Any line from `crank` down ends the setting up, and only `crank` and `wait` take time.
 
 | Setting | Default | Range | Meaning |
 |-|-|-|-|
@@ -63,6 +72,8 @@ A script sets the exhibit up, beginning with `blocks`, and then works the crank.
 | `period` | 0.4s | 50ms to 5s | The time that a tower takes to sway back and forth |
 | `damping` | 10% | 1% to 100% | How quickly its swaying dies away |
 | `limit` | 30mm | 0.2mm to 1m | It falls if it sways further than this |
+| `bed` | 1mm | 0mm to 1km | The thinnest bed that a trench's crew can tell |
+| `sees` | 1mm | 0mm to 1km | The smallest offset that they notice |
 
 The units are `um mm cm m km`, `ms s min h d y`, `g kg`, `mN N`, `N/m` and `%`. A row can have a
 million blocks, the track runs 1000 km each way, and a script can last 100 million years. A sway of
@@ -76,6 +87,57 @@ The whole record is kept until the run ends, so a run's memory grows with its sl
 `blocks 8` with `crank 480km at 27mm/y` took 26 seconds and 660 MB to fill the catalog. More blocks,
 more pens and towers, longer swaying and a faster drum all take more.
 
+## Trench logs
+
+A trench doesn't show all that happened. In [examples/trench.quake](examples/trench.quake), a drought
+and a flood merge some slips, and one is too small to see:
+
+    TRENCH LOG AT BLOCK 4
+    The crew can tell a bed of 2.000 mm, and sees an offset of 20.000 mm.
+
+    Event 1: 1.031 mm down, 62d 16:46:24.000 ago, offset 22.020 mm, total 22.020 mm, slip 59
+    Event 2: 5.747 mm down, 349d 14:27:28.000 ago, offset 20.280 mm, total 42.300 mm, slip 53
+    Event 3: 10.330 mm down, 1y 263d 09:48:00.000 ago, offset 67.150 mm, total 109.450 mm, slips 36 to 47
+    Event 4: 14.000 mm down, 4y 61d 13:50:40.000 ago, offset 78.152 mm, total 187.602 mm, slips 19 to 32
+    Missed: 20.770 mm down, 7y 46d 18:54:08.000 ago, offset 17.690 mm, total 205.292 mm, slip 15
+    Event 5: 24.550 mm down, 7y 276d 18:40:32.000 ago, offset 20.125 mm, total 225.417 mm, slip 11
+
+                                     What happened              The trench shows
+    Earthquakes                                 12                             5
+    Since the last                62d 16:46:24.000              62d 16:46:24.000
+    Mean interval                251d 17:37:38.909          1y 327d 06:28:32.000
+    Shortest                     159d 21:51:12.000             278d 19:20:32.000
+    Longest                      307d 07:16:16.000          3y 215d 04:49:52.000
+    Spread                                     17%                           72%
+    Slip rate, mm/y                         22.541                        20.772
+
+**The ground** starts at height 0, and is the same at every trench. Its height is kept exactly. A
+`crank` or a `wait` that would take it past 1000 km is refused on its line.
+
+**A trench's slips** are those in which the catalog lists its block, with the catalog's times and
+numbers. A slip's level is the lowest that the ground stands from then on, rounded down to a
+micrometre. A slip joins the group of the one before if its level is less than `bed` above that
+slip's. A group's offset is the sum of its movements. It's an event if that's at least `sees`, in
+either direction, and is otherwise missed.
+
+**Each group has a line,** youngest first, with the depth and age of its last slip. Depth is measured
+from the final height, which is rounded down as a level is. Every age counts back from the script's
+end, even if shaking outlasts it. The total adds this offset to all those above, missed ones too, so
+the last total is the block's final offset.
+
+**The table** has one column for the trench's slips, and one for its events alone. A figure with too
+little to go on is `-`.
+
+| Figure | What it is | It needs |
+|-|-|-|
+| Earthquakes | Their count | |
+| Since the last | The youngest one's age | One |
+| Mean interval, shortest, longest | The time between neighbours. The mean is rounded down to a millisecond | Two |
+| Spread | The intervals' sample standard deviation over their exact mean, rounded down to a whole percent | Three |
+| Slip rate | Their summed offset over the script's whole time, in mm a year, rounded toward zero | A `crank` or a `wait` |
+
+Each trench gets its own log, in the script's order. With none, the part says `No trench was dug.`
+
 ## Stopped runs
 
 A run that can't go on prints no record. It gives one of these messages on standard error:
@@ -86,7 +148,7 @@ A run that can't go on prints no record. It gives one of these messages on stand
 
 A run may have 1,000,000 slips, over the whole script and under any `--only`. It stops in the
 millisecond in which one more would begin. Too fast means a momentum past 10,000 N s. The line is that
-of the last `crank` to have begun by that millisecond, and never that of a `wait` or a `rebuild`.
+of the last `crank` to have begun by that millisecond, and never any other kind of line.
 
 ## What's proved
 

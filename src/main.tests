@@ -157,6 +157,17 @@ test "the log comes last if there's a sediment line, and otherwise only when ask
   })
 }
 
+const trench_example: Str = embed "../examples/trench.quake"
+const trench_example_log: Str = embed "../test/expected/trench.txt"
+
+test "the example's trench misses some slips and merges others" with scenarios {
+  expect trench_example_log.contains("Missed: ") and trench_example_log.contains(", slips ")
+  with_tool(() => {
+    expect run_command("--only log", input: trench_example)
+      == CommandResult { stdout: trench_example_log }
+  })
+}
+
 test "with no trench, the log says so" with scenarios {
   with_tool(() => {
     expect run_command("lone --only log") == CommandResult { stdout: "No trench was dug.\n" }
