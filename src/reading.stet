@@ -1,8 +1,9 @@
 // Reads a trench as a crew would. They can't tell slips apart unless a thick enough bed lies
 // between them, and they miss an offset that's too small.
-import ./catalog { Slip }
-import ./exhibit { Resolution, Trench }
+import ./catalog { Movement, Slip, is_tidy, moved, total_moved }
+import ./exhibit { Exhibit, Resolution, Trench }
 import ./ground { Micrometres }
+import ./machine
 import ./recurrence { Figures }
 import ./units { Ticks }
 
@@ -20,6 +21,20 @@ pub data Reading {
 // `levels` has one for each slip in the catalog.
 pub fn read(trench: Trench, slips: [Slip], levels: [Micrometres]) -> Reading {
   require levels.size == slips.size
+  claim are_ruptures(result.ruptures, trench.block, slips, levels)
+
+  // Each of the trench's slips is in exactly one group, and the groups follow the rules.
+  claim covers(result.groups, 0, result.ruptures.size)
+  claim every i in 0..result.ruptures.size {
+    result.groups.count(group => group.start <= i < group.end) == 1
+  }
+
+  claim every group in result.groups { is_group(group, result.ruptures, trench.bed, trench.sees) }
+
+  // The last total is all that the catalog has for this block.
+  claim if is_listed_once(slips) {
+    last_total(result.groups) == total_moved(slips, trench.block)
+  }
 
   ruptures = ruptures_at(trench.block, slips, levels)
   Reading { groups: groups_of(ruptures, trench.bed, trench.sees), ruptures }
@@ -39,9 +54,14 @@ pub fn Reading.what_shows(self, script_end: Ticks) -> Figures {
 
 fn ruptures_at(block: Size, slips: [Slip], levels: [Micrometres]) -> List<Rupture> {
   require levels.size == slips.size
+  claim are_ruptures(result, block, slips, levels)
+  claim if is_listed_once(slips) { offset_of(result) == total_moved(slips, block) }
 
   var ruptures = List<Rupture>()
   for i, slip in slips {
+    invariant are_ruptures(ruptures, block, slips[..i], levels[..i])
+    invariant if is_listed_once(slips) { offset_of(ruptures) == total_moved(slips[..i], block) }
+
     movement = slip.movements.first_where(movement => movement.block == block) else continue
     ruptures.push(Rupture {
       slip: i + 1,
@@ -55,8 +75,23 @@ fn ruptures_at(block: Size, slips: [Slip], levels: [Micrometres]) -> List<Ruptur
 }
 
 fn groups_of(ruptures: [Rupture], bed: Resolution, sees: Resolution) -> List<Group> {
+  claim covers(result, 0, ruptures.size)
+  claim every i in 0..ruptures.size { result.count(group => group.start <= i < group.end) == 1 }
+  claim every group in result { is_group(group, ruptures, bed, sees) }
+  claim last_total(result) == offset_of(ruptures)
+
   var groups = List<Group>(), end = ruptures.size, total = 0
   for start in reverse 0..ruptures.size {
+    invariant start <= end <= ruptures.size and (start > 0 or end == 0)
+    invariant end == ruptures.size or not joins(ruptures, end, bed)
+    invariant every i in start..end { joins(ruptures, i, bed) }
+    invariant total == last_total(groups) == offset_of(ruptures[end..])
+    invariant covers(groups, end, ruptures.size)
+    invariant every group in groups { is_group(group, ruptures, bed, sees) }
+    invariant every i in 0..ruptures.size {
+      groups.count(group => group.start <= i < group.end) == Int(i >= end)
+    }
+
     if start > 0 and ruptures[start].level - ruptures[start - 1].level < bed { continue }
     offset = ruptures[start..end].sum(rupture => rupture.distance)
     total += offset
@@ -65,4 +100,63 @@ fn groups_of(ruptures: [Rupture], bed: Resolution, sees: Resolution) -> List<Gro
   }
 
   groups
+}
+
+// However the crew reads it, a log's last total is where the run left the block.
+pub proof fn no_offset_is_lost(exhibit: Exhibit, trench: Trench, levels: [Micrometres]) {
+  require exhibit.is_placed(), exhibit.trenches.has(trench)
+  claim if machine.run(exhibit) returns outcome and levels.size == outcome.slips.size {
+    last_total(read(trench, outcome.slips, levels).groups) == outcome.offsets[trench.block]
+  }
+}
+
+// Whether these are all of the slips that list the block, in order, and just as the catalog has
+// them.
+spec fn are_ruptures(
+  ruptures: [Rupture],
+  block: Int,
+  slips: [Slip],
+  levels: [Micrometres],
+) -> Bool {
+  ruptures.size == slips.count(slip => slip.movements.any(movement => movement.block == block))
+    and (every i in 1..ruptures.size { ruptures[i - 1].slip < ruptures[i].slip })
+    and every rupture in ruptures {
+      slips.get(rupture.slip - 1) is some(slip)
+        and rupture.tick == slip.onset.tick
+        and levels.get(rupture.slip - 1) == rupture.level
+        and any movement in slip.movements {
+          movement.block == block and movement.distance == rupture.distance
+        }
+    }
+}
+
+// Whether no slip lists a block twice.
+spec fn is_listed_once(slips: [Slip]) -> Bool {
+  every slip in slips { is_tidy(slip.movements, Int.max_value()) }
+}
+
+spec fn offset_of(ruptures: [Rupture]) -> Int { ruptures.sum(rupture => rupture.distance) }
+
+spec fn last_total(groups: [Group]) -> Int { groups.last()?.total else 0 }
+
+// Whether the groups take up the ruptures in `start..end`, from the youngest down.
+spec fn covers(groups: [Group], start: Int, end: Int) -> Bool {
+  if groups.is_empty() { return start == end }
+  groups[0].end == end
+    and groups[groups.size - 1].start == start
+    and every i in 1..groups.size { groups[i].end == groups[i - 1].start }
+}
+
+// Whether a rupture joins the group of the one before.
+spec fn joins(ruptures: [Rupture], i: Int, bed: Int) -> Bool {
+  0 < i < ruptures.size and ruptures[i].level < ruptures[i - 1].level + bed
+}
+
+spec fn is_group(group: Group, ruptures: [Rupture], bed: Int, sees: Int) -> Bool {
+  group.start < group.end <= ruptures.size
+    and not joins(ruptures, group.start, bed)
+    and (every i in group.start + 1..group.end { joins(ruptures, i, bed) })
+    and group.offset == offset_of(ruptures[group.start..group.end])
+    and group.total == offset_of(ruptures[group.start..])
+    and group.is_event == not (-sees < group.offset < sees)
 }
