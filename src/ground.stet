@@ -1,5 +1,8 @@
 // The ground, which sediment raises and erosion lowers. It's the same at every trench.
+part proofs/ground
+
 import ./exhibit { Action }
+import ./stepping { time_after }
 import ./units { Ticks, metre, year }
 
 pub const max_height = 1_000_000 * metre
@@ -44,15 +47,22 @@ pub data Strata {
   levels: List<Micrometres>,  // for each tick that was asked about
 }
 
-// A tick's level is the lowest that the ground stands from then on.
+// A tick's level is the lowest that the ground stands from then on. No tick may be past the
+// script's end, and no slip begins there.
 pub fn strata(actions: [Action], ticks: [Int]) -> Strata {
+  claim result.end == time_after(actions, actions.size)
+  claim result.surface == height_after(actions, actions.size) / year
+  claim result.levels.size == ticks.size
+  claim every i, tick in ticks { is_level(actions, tick, result.levels[i]) }
+
   stages = stages_of(actions)
   lows = lows_of(stages)
+  script: ProofOnly<[Action]> = proof_only(actions)
   last = stages[stages.size - 1]
   Strata {
     end: last.tick,
     surface: micrometres(last.ground.height),
-    levels: ticks.map(tick => level_at(stages, lows, tick)),
+    levels: ticks.map(tick => level_at(script, stages, lows, tick)),
   }
 }
 
@@ -61,9 +71,13 @@ data Stage { tick: Ticks, ground: Ground }
 
 // Returns the stage at the start, and the one after each action.
 fn stages_of(actions: [Action]) -> List<Stage> {
+  claim are_stages(result, actions, actions.size)
+
   var stage = Stage { tick: 0, ground: Ground {} }
   var stages: List<Stage> = [stage]
-  for action in actions {
+  for i, action in actions {
+    invariant are_stages(stages, actions, i) and stage == stages[i]
+
     stage.ground = stage.ground.after(action) else panic("such a script is refused")
     if action is :turn(_, duration) { stage.tick += duration }
     stages.push(stage)
@@ -74,16 +88,70 @@ fn stages_of(actions: [Action]) -> List<Stage> {
 
 // Returns the least height from each stage on.
 fn lows_of(stages: [Stage]) -> List<Grains> {
+  claim are_lows(result, stages)
+
   var lows = stages.map(stage => stage.ground.height)
   for i in reverse 1..lows.size { lows[i - 1] = min(lows[i - 1], lows[i]) }
   lows
 }
 
 // The ground only rises between stages, so it's lowest in this tick or at a later stage.
-fn level_at(stages: [Stage], lows: [Grains], tick: Int) -> Micrometres {
+fn level_at(
+  actions: ProofOnly<[Action]>,
+  stages: [Stage],
+  lows: [Grains],
+  tick: Int,
+) -> Micrometres {
+  proved require are_stages(stages, actions, actions.size) and are_lows(lows, stages)
+  require 0 <= tick <= stages[stages.size - 1].tick
+  claim is_level(actions, tick, result)
+
   next = stages.partition_point(stage => stage.tick <= tick)
-  if next == stages.size { return micrometres(lows[next - 1]) }
   stage = stages[next - 1]
   height = stage.ground.height + stage.ground.rate * (tick - stage.tick)
-  micrometres(min(height, lows[next]))
+  level = micrometres(if next < stages.size { min(height, lows[next]) } else { height })
+  proof level_is_lowest(actions, stages, lows, next - 1, tick, level)
+  level
+}
+
+// The rate of sediment after the script's first `count` actions.
+pub spec fn rate_after(actions: [Action], count: Int) -> Int {
+  claim result >= 0
+
+  if count <= 0 or count > actions.size { return 0 }
+  if actions[count - 1] is :sediment(rate) { rate } else { rate_after(actions, count - 1) }
+}
+
+// The height that those actions leave, in grains.
+pub spec fn height_after(actions: [Action], count: Int) -> Int {
+  claim result >= 0
+
+  if count <= 0 or count > actions.size { return 0 }
+  before = height_after(actions, count - 1)
+  match actions[count - 1] {
+    :turn(_, duration) => before + rate_after(actions, count - 1) * duration
+    :erode(depth) => max(before - depth * year, 0)
+    :rebuild | :sediment(_) => before
+  }
+}
+
+// The height in whole micrometres, in a tick when just `count` actions have ended. It's none if
+// there's no such moment. One tick can have several, since erosion takes no time.
+spec fn height_at(actions: [Action], count: Int, tick: Int) -> Int? {
+  elapsed = tick - time_after(actions, count)
+  if elapsed < 0 or (elapsed > 0 and tick >= time_after(actions, count + 1)) { return none }
+  (height_after(actions, count) + rate_after(actions, count) * elapsed) / year
+}
+
+// Whether the ground stands at that level at some moment from that tick on, and never lower.
+spec fn is_level(actions: [Action], tick: Int, level: Int) -> Bool {
+  end = time_after(actions, actions.size)
+  (any count in 0..=actions.size {
+    any later in tick..=end { height_at(actions, count, later) == level }
+  })
+    and every count in 0..=actions.size {
+      every later in tick..=end {
+        if height_at(actions, count, later) is some(height) { height >= level }
+      }
+    }
 }

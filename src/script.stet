@@ -2,7 +2,7 @@
 import ./block { Settings }
 import ./drum { max_turn, min_turn }
 import ./exhibit { Action, Exhibit, Trench, max_resolution }
-import ./ground { Ground, max_height }
+import ./ground { Ground, height_after, max_height, rate_after }
 import ./pendulum { max_period, min_period }
 import ./quantity { Measure, UnitSize }
 import ./stepping { place_after, time_after }
@@ -65,6 +65,8 @@ type Draft {
   claim @exhibit.is_placed() and @exhibit.lines.size == @exhibit.actions.size
   claim @crank == place_after(@exhibit.actions, @exhibit.actions.size)
   claim @ticks == time_after(@exhibit.actions, @exhibit.actions.size)
+  claim @ground.height == height_after(@exhibit.actions, @exhibit.actions.size)
+  claim @ground.rate == rate_after(@exhibit.actions, @exhibit.actions.size)
 
 fn Draft.read(edit self, word: Str, edit line: Line) {
   command = Command.from_name(word)

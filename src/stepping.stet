@@ -221,6 +221,16 @@ pub proof fn rest_lasts(exhibit: Exhibit, end: Int, later: Int) {
   quiet_stretch(exhibit, end, later)
 }
 
+// No slip begins after the script's end, so none has a negative age in a trench's log.
+pub proof fn slips_begin_in_time(exhibit: Exhibit, tick: Int) {
+  require slip_begins_at(exhibit, tick)
+  claim tick <= time_after(exhibit.actions, exhibit.actions.size)
+
+  if tick > time_after(exhibit.actions, exhibit.actions.size) {
+    rest_lasts(exhibit, tick - 1, tick)
+  }
+}
+
 // Whether a block has been stuck in every tick up to `last`.
 pub spec fn has_stayed(exhibit: Exhibit, block: Int, last: Int) -> Bool {
   every tick in 0..=last {
