@@ -83,11 +83,9 @@ fn groups_of(ruptures: [Rupture], bed: Resolution, sees: Resolution) -> List<Gro
   var groups = List<Group>(), end = ruptures.size, total = 0
   for start in reverse 0..ruptures.size {
     invariant start <= end <= ruptures.size and (start > 0 or end == 0)
-    invariant end == ruptures.size or not joins(ruptures, end, bed)
     invariant every i in start..end { joins(ruptures, i, bed) }
     invariant total == last_total(groups) == offset_of(ruptures[end..])
     invariant covers(groups, end, ruptures.size)
-    invariant every group in groups { is_group(group, ruptures, bed, sees) }
     invariant every i in 0..ruptures.size {
       groups.count(group => group.start <= i < group.end) == Int(i >= end)
     }

@@ -28,8 +28,6 @@ proof fn low_is_least(lows: [Grains], stages: [Stage], from: Int) {
 proof fn time_is_ordered(actions: [Action], earlier: Int, later: Int) {
   require 0 <= earlier <= later <= actions.size
   claim time_after(actions, earlier) <= time_after(actions, later)
-
-  stepping.time_runs_forward(actions, earlier)
 }
 
 // Within one tick, the ground can only be eroded.
@@ -38,10 +36,7 @@ proof fn only_falls_at_once(actions: [Action], earlier: Int, later: Int) {
   require time_after(actions, earlier) == time_after(actions, later)
   claim height_after(actions, later) <= height_after(actions, earlier)
 
-  if earlier < later {
-    time_is_ordered(actions, earlier, later - 1)
-    only_falls_at_once(actions, earlier, later - 1)
-  }
+  if earlier < later { only_falls_at_once(actions, earlier, later - 1) }
 }
 
 // Whether `count` is all of the actions that have ended by that tick.
@@ -86,9 +81,6 @@ proof fn level_is_lowest(
     tick <= time_after(actions, i) <= end
       and height_at(actions, i, time_after(actions, i)) == stages[i].ground.height / year
       and height_after(actions, i) / year >= level
-  } by {
-    time_is_ordered(actions, count + 1, i)
-    time_is_ordered(actions, i, actions.size)
   }
 
   prove every other in 0..=actions.size {
