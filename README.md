@@ -178,6 +178,15 @@ claims on `run` in [src/machine.stet](src/machine.stet) compare the program with
 - **The end.** The run ends in the first millisecond, from the script's end on, in which everything
   is at rest. No slip would have come after that.
 - **Scripts.** One that's accepted has every tower, pen and trench on a block of the row.
+- **The ground.** Its final height, and the level for any millisecond of the script, are exact before
+  they're rounded down. A level is one that the ground stands at then or later, and never goes below.
+  No slip begins after the script's end.
+- **A trench's groups.** A trench has just the slips in which the catalog lists its block, and each is
+  in exactly one group. The groups, their offsets and totals, and which are events all follow the
+  rules above. The last total is exactly the block's final offset.
+- **The table's arithmetic.** For the times and the offset that it's given, each figure is exact before
+  it's rounded, and is left out just when there's too little to go on. Choosing those times and that
+  offset for each column is only tested.
 
 The proofs stop in three places. They begin with the settings and strokes as they were read, and not
 with the script's text. They end with the numbers and the ink, and not with what's printed. And
@@ -197,6 +206,11 @@ drum, so a mistake there would be in both.
   block in each way, and the message is compared with what the model gives.
 - That the catalog holds 1,000,000 slips, as the proofs are for any size. The built program is run
   with exactly that many, and with more.
+- A trench's whole log, including each depth and age, the events' numbers and both columns. It's
+  compared with that of a separately written model, which notes the ground's height in every
+  millisecond. The built program also logs 1,000,000 slips over 99.9 million years.
+- That `sediment`, `erode`, `bed` and `sees` change no other part. Drawn exhibits are printed with them
+  and without.
 - Printing. The printed catalog is read back and compared with the outcome, and its movements are
   added up. The pictures are compared with examples, and layers that touch are checked to differ.
 
