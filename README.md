@@ -179,8 +179,8 @@ claims on `run` in [src/machine.stet](src/machine.stet) compare the program with
   is at rest. No slip would have come after that.
 - **Scripts.** One that's accepted has every tower, pen and trench on a block of the row.
 - **The ground.** Its final height, and the level for any millisecond of the script, are exact before
-  they're rounded down. A level is one that the ground stands at then or later, and never goes below.
-  No slip begins after the script's end.
+  they're rounded down. The ground stands at that level at some moment from then on, and never
+  lower. No slip begins after the script's end.
 - **A trench's groups.** A trench has just the slips in which the catalog lists its block, and each is
   in exactly one group. The groups, their offsets and totals, and which are events all follow the
   rules above. The last total is exactly the block's final offset.

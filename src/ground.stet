@@ -48,7 +48,7 @@ pub data Strata {
 }
 
 // A tick's level is the lowest that the ground stands from then on. No tick may be past the
-// script's end, and no slip begins there.
+// script's end, which is the latest that a slip can begin.
 pub fn strata(actions: [Action], ticks: [Int]) -> Strata {
   claim result.end == time_after(actions, actions.size)
   claim result.surface == height_after(actions, actions.size) / year
