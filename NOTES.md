@@ -1,14 +1,18 @@
 # Notes
 
 ## Open questions
-None.
+- With `--whole-mm`, may a movement be shown as the further of its two whole millimetres? The ticket
+  gives the rounding only for final offsets, and rounding each movement alone would break rule 3: two
+  slips of 40.288 mm would be 40 and 40, over a final offset of 81. So they're shown as 40 and 41. The
+  ticket's 16.066 is `16` as a block's first movement, but could be `17` as a later one.
 
 ## Rules that must always hold
 1. A stuck block moves only when its load exceeds its grip, and then it always breaks loose.
 2. Skipping quiet time never misses or shifts a slip. The result is what stepping through every
    millisecond would give, for the towers and pens too.
 3. Each slip has one entry in the catalog, in order, with its own time, crank position and first
-   block. Each block's final offset is the exact sum of its movements in the catalog, as printed.
+   block. Each block's final offset is the exact sum of its movements in the catalog, as printed,
+   with `--whole-mm` or without.
 4. The crank goes exactly as far as the script says, however slowly it turns.
 5. Nothing shakes unless its own block has slipped, and no slip elsewhere is blamed for a tower's
    fall. Everything comes to rest after the crank stops.
@@ -20,6 +24,9 @@ None.
 9. The ground's height and every figure in a log are exact, however long the script.
 10. `sediment`, `erode`, `bed` and `sees` never change the traces, the catalog or the layers, and are
     never blamed for a stopped run. A script without `sediment` prints no log unless it's asked for.
+11. No figure in whole millimetres is as much as 1 mm from the true one.
+12. `--whole-mm` changes only how the catalog's movements and final offsets are printed, and the line
+    that gives their unit. It never changes what happened, another part, a message or an exit code.
 
 ## Other rules
 - A slip is an unbroken run of milliseconds in which some block is sliding, so distant patches that
@@ -32,6 +39,11 @@ None.
 - An amount that's finer than 1 µm, 1 ms, 1 g, 1 µN, 1 N/m or 1% is refused, and not rounded.
 - If several blocks break loose in the same millisecond, the slip is "from" the lowest numbered.
 - A slip doesn't list a block that ended where it began.
+- In whole millimetres, an offset goes to the nearest, and a half to the higher number. A movement is
+  the block's rounded offset after the slip, less its rounded offset before. It's listed even if
+  that's `0`.
+- The catalog's figures end in every 15th column, with `--whole-mm` or without. Only one that's too
+  long for its place, as 10000.000 is and 10000 isn't, pushes the rest of its line along.
 - A script's lines may end with LF, CR LF or a lone CR.
 - A later setting replaces an earlier one. The last block's `link` has nothing to pull.
 - A tower's name is one word, and no two towers share one.
