@@ -7,6 +7,7 @@ So the crank can turn at a hand's pace, or at the Alpine Fault's 27 mm a year.
 
     stet build
     tmp/main examples/talk.quake
+    tmp/main examples/talk.quake --only catalog --whole-mm
     tmp/main examples/alpine.quake --only layers
     tmp/main examples/trench.quake --only log
     printf 'blocks 1\ncrank 2m at 27mm/y\n' | tmp/main --only catalog
@@ -31,6 +32,18 @@ there's room.
     Slip 11 at 00:01:20.460, crank 60.345 mm, from block 4, for 0.301 s
        [2]   16.820   [3]   24.420   [4]   20.170
        Chimney fell, 0.283 s after the slip began
+
+For a handout, `--whole-mm` shows the catalog's movements and final offsets in whole millimetres. The
+times, the crank and the towers keep their decimals, and the other parts don't change.
+
+    Slip 11 at 00:01:20.460, crank 60.345 mm, from block 4, for 0.301 s
+       [2]       17   [3]       24   [4]       20
+       Chimney fell, 0.283 s after the slip began
+
+An offset goes to the nearest millimetre, and a half to the higher number, so -45.500 is `-45`. A
+movement is the difference between the block's rounded offsets before and after the slip, as if read
+off a ruler. That way a block's movements still add up to its final offset, and each is less than 1 mm
+out. So equal slips may not look equal: two of 40.288 mm are shown as `40` and `41`, and end at `81`.
 
 **layers** stacks each block's slips up to its final offset, and draws the wall of any trench, where
 the older beds are offset further than the younger ones. That picture doesn't depend on the

@@ -1,20 +1,37 @@
-// Prints the catalog. Every movement is given to the micrometre, so that a reader can add them up.
+// Prints the catalog. At either precision, a reader can add up a block's movements and get its
+// final offset.
 import ./catalog { Movement, Slip }
 import ./exhibit { Exhibit }
 import ./machine { Outcome }
 import ./quantity { clock, thousandths }
+import ./ruler { Ruler, nearest_mm }
 
 const movements_per_line = 5
 
-pub fn print<E>(exhibit: Exhibit, outcome: Outcome, print_line: fn(Str) fails E) {
+// How finely the movements and the final offsets are shown.
+pub table Precision | unit: Str {
+  exact             | "mm"
+  whole_mm          | "whole mm"
+}
+
+pub fn print<E>(
+  exhibit: Exhibit,
+  outcome: Outcome,
+  precision: Precision,
+  print_line: fn(Str) fails E,
+) {
   print_line("CATALOG OF SLIPS")
-  print_line("Movements are in mm, and [3] is block 3.")
+  print_line("Movements are in {precision.unit}, and [3] is block 3.")
   print_line("")
   if outcome.slips.is_empty() { print_line("Nothing slipped.") }
   falls = outcome.falls.group_by(fall => fall.slip)
+  var ruler = Ruler.new(outcome.offsets.size)
   for index, slip in outcome.slips {
     print_line(heading(index + 1, slip))
-    print_movements(slip.movements, print_line)
+    match precision {
+      :exact => print_movements(slip.movements, thousandths, print_line)
+      :whole_mm => print_movements(ruler.read(slip.movements), mm => "{mm}", print_line)
+    }
 
     // A tower may fall after the slip has ended, while it's still swaying.
     felled = falls.get(index + 1) else continue
@@ -29,6 +46,10 @@ pub fn print<E>(exhibit: Exhibit, outcome: Outcome, print_line: fn(Str) fails E)
   offsets = outcome.offsets
   print_movements(
     List.filled_by(offsets.size, i => Movement { block: i, distance: offsets[i] }),
+    offset => match precision {
+      :exact => thousandths(offset)
+      :whole_mm => "{nearest_mm(offset)}"
+    },
     print_line,
   )
 
@@ -49,12 +70,12 @@ fn heading(number: Int, slip: Slip) -> Text {
     + "from block {onset.block + 1}, for {thousandths(slip.duration)} s"
 }
 
-fn print_movements<E>(movements: [Movement], print_line: fn(Str) fails E) {
+fn print_movements<E>(movements: [Movement], figure: fn(Int) -> Text, print_line: fn(Str) fails E) {
   for group in movements.chunks(movements_per_line) {
     var line = ""
     for movement in group {
       line.add(" [{movement.block + 1}]".pad_start(6))
-      line.add(" {thousandths(movement.distance)}".pad_start(9))
+      line.add(" {figure(movement.distance)}".pad_start(9))
     }
 
     print_line(line)

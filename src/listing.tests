@@ -6,9 +6,9 @@ import ./tower { Design }
 import ./drum
 import ./block
 
-fn printed(exhibit: Exhibit, outcome: Outcome) -> List<Text> {
+fn printed(exhibit: Exhibit, outcome: Outcome, precision: Precision = :exact) -> List<Text> {
   var lines = List<Text>()
-  print(exhibit, outcome, line => lines.push(line))
+  print(exhibit, outcome, precision, line => lines.push(line))
   lines
 }
 

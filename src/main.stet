@@ -1,4 +1,4 @@
-// quake [SCRIPT] [--only PART]
+// quake [SCRIPT] [--only PART] [--whole-mm]
 //
 // Runs the script in the named file, or on standard input if there's none, and prints what
 // happened.
@@ -7,7 +7,7 @@ import io
 import system
 import ./exhibit { Exhibit }
 import ./layers
-import ./listing
+import ./listing { Precision }
 import ./machine { Outcome }
 import ./script
 import ./traces
@@ -19,7 +19,8 @@ type Part = traces | catalog | layers | log
 // Cranks a row of spring-linked blocks until they slip, and prints the record.
 data Options {
   script: cli.File?,
-  only: Part?,  // print just this part of the record
+  only: Part?,     // print just this part of the record
+  whole_mm: Bool,  // print the catalog's movements and final offsets in whole millimetres
 }
 
 Options is cli.Cli { script as "SCRIPT", only as "--only" }
@@ -28,6 +29,7 @@ fn print_report(
   parts: [Part],
   exhibit: Exhibit,
   outcome: Outcome,
+  precision: Precision,
   print_line: fn(Str) fails io.Error,
 ) {
   for i, part in parts {
@@ -41,7 +43,7 @@ fn print_report(
           trench.print(outcome.slips, site.block, print_line)
         }
       }
-      :catalog => listing.print(exhibit, outcome, print_line)
+      :catalog => listing.print(exhibit, outcome, precision, print_line)
       :log => trench_log.print(exhibit, outcome.slips, print_line)
     }
   }
@@ -71,7 +73,10 @@ fn main() -> u8 {
   }
 
   parts = parts_to_print(options.only, exhibit)
-  io.with_stdout(add => print_report(parts, exhibit, outcome, line => add("{line}\n"))) catch e {
+  precision: Precision = if options.whole_mm { :whole_mm } else { :exact }
+  io.with_stdout(add => {
+    print_report(parts, exhibit, outcome, precision, line => add("{line}\n"))
+  }) catch e {
     return complain(3, "the output is incomplete: {e.text()}")
   }
 
