@@ -5,6 +5,7 @@ import ./shaking { Fall }
 import ./tower { Design }
 import ./drum
 import ./block
+import ./units
 
 fn printed(exhibit: Exhibit, outcome: Outcome, precision: Precision = :exact) -> List<Text> {
   var lines = List<Text>()
@@ -84,6 +85,47 @@ test "the printed catalog reads back as what happened" (seed: u32) {
   outcome = machine.run(exhibit) catch _ { return }
   names = exhibit.towers.map(tower => tower.name)
   expect read_back(printed(exhibit, outcome), names) == Outcome { ..outcome, paper: drum.Paper {} }
+}
+
+test "whole millimetres add up, are under 1 mm out, and change nothing else" (seed: u32) {
+  exhibit = drawn.exhibit(seed)
+  outcome = machine.run(exhibit) catch _ { return }
+  names = exhibit.towers.map(tower => tower.name)
+  var shown = read_back(printed(exhibit, outcome, :whole_mm), names)
+
+  // Each figure is checked and then replaced by the true one, so that the rest can be compared.
+  var totals = List.filled(outcome.offsets.size, 0)
+  for i, slip in outcome.slips {
+    for j, movement in slip.movements {
+      mm = replace(edit shown.slips[i].movements[j].distance, movement.distance)
+      expect (1000 * mm - movement.distance).abs() < 1000
+      totals[movement.block] += mm
+    }
+  }
+
+  for i, offset in outcome.offsets {
+    mm = replace(edit shown.offsets[i], offset)
+    expect mm == totals[i] and -500 < 1000 * mm - offset <= 500
+  }
+
+  expect shown == Outcome { ..outcome, paper: drum.Paper {} }
+}
+
+test "whole millimetres keep to their columns, unless they're too long to fit" {
+  offsets: List<units.Position> = [
+    -500,
+    999,
+    -45_500,
+    10_000_000,
+    -9_999_999_000,
+    units.track_length,
+  ]
+  outcome = Outcome { slips: [], offsets, crank: 0, ticks: 0 }
+  exhibit = Exhibit { blocks: List.filled(offsets.size, block.Settings {}) }
+  expect printed(exhibit, outcome, :whole_mm)[6..] == [
+    "   [1]        0   [2]        1   [3]      -45   [4]    10000   [5] -9999999",
+    "   [6] 1000000000",
+  ]
 }
 
 test "a fall in the very tick that a slip begins is listed under that slip" {

@@ -314,6 +314,63 @@ test "the talk's whole record" with scenarios {
   })
 }
 
+const whole_mm_record: Str = embed "../test/expected/whole_mm.txt"
+
+test "a whole record with its catalog in whole millimetres" with scenarios {
+  input = "blocks 1\ntrench on 1\ndrum 1s\nsediment 1mm/s\ncrank 80mm over 1min\n"
+  with_tool(() => {
+    expect run_command("--whole-mm", input: input) == CommandResult { stdout: whole_mm_record }
+  })
+}
+
+test "a log keeps its decimals under --whole-mm" with scenarios {
+  input = "blocks 1 grip 3.85N\ntrench on 1\nsediment 1mm/s\ncrank 150mm over 2min\n"
+  expected = """
+    TRENCH LOG AT BLOCK 1
+    The crew can tell a bed of 1.000 mm, and sees an offset of 1.000 mm.
+
+    Event 1: 6.490 mm down, 00:00:06.490 ago, offset 38.860 mm, total 38.860 mm, slip 3
+    Event 2: 37.578 mm down, 00:00:37.578 ago, offset 38.860 mm, total 77.720 mm, slip 2
+    Event 3: 68.666 mm down, 00:01:08.666 ago, offset 38.860 mm, total 116.580 mm, slip 1
+
+                                     What happened              The trench shows
+    Earthquakes                                  3                             3
+    Since the last                    00:00:06.490                  00:00:06.490
+    Mean interval                     00:00:31.088                  00:00:31.088
+    Shortest                          00:00:31.088                  00:00:31.088
+    Longest                           00:00:31.088                  00:00:31.088
+    Spread                                      0%                            0%
+    Slip rate, mm/y                   30637224.000                  30637224.000
+
+    """
+  with_tool(() => {
+    expect run_command("--only log --whole-mm", input: input) == CommandResult { stdout: expected }
+  })
+}
+
+test "--whole-mm changes no other part, message or exit code" with scenarios {
+  (args, input) = each(
+    ("--only traces", talk),
+    ("--only layers", talk),
+    ("--only log", talk),
+    ("missing", ""),
+    ("--only nothing", talk),
+    ("", "blocks 2\nblock 3"),
+    ("--only catalog", "blocks 1 spring 10000N/m\ncrank 1000km over 1ms"),
+  )
+  with_tool(() => {
+    expect run_command("{args} --whole-mm", input: input) == run_command(args, input: input)
+  })
+}
+
+test "--whole-mm is in the help, and takes no value" with scenarios {
+  with_tool(() => {
+    expect run_command("--help").stdout.contains("  --whole-mm  ")
+    expect run_command("lone --whole-mm=1")
+      == refusal(2, "--whole-mm doesn't take a value (see --help)")
+  })
+}
+
 test "the log comes last if there's a sediment line, and otherwise only when asked" with scenarios {
   with_tool(() => {
     log = run_command("--only log", input: talk).stdout

@@ -28,6 +28,12 @@ printf '%s\ncrank 32000050um at 27mm/y\n' "$row" > full
 slips=$(grep -c '^Slip ' out)
 [ "$slips" = 1000000 ] || { echo "full: $slips slips were listed"; exit 1; }
 
+# Each slip is 0.032 mm, so nearly all are shown as 0, and they still have to add up.
+"$PROGRAM" full --only catalog --whole-mm > out
+awk '$1 == "[1]" { count[$2] += 1 } END { for (mm in count) print mm ": " count[mm] }' out |
+  sort -n > counts
+printf '0: 968000\n1: 32000\n32000: 1\n' | diff - counts
+
 "$PROGRAM" full --only layers > out
 diff - out <<'END'
 LAYERS OF OFFSET

@@ -3,9 +3,15 @@
 set -eu
 
 # Checks that a script gives at least so many slips, and that each block's movements add up to its
-# final offset.
+# final offset, both to the micrometre and in whole millimetres.
 check() {
   "$PROGRAM" "$1" > "$1.out"
+  add_up "$1" "$2"
+  "$PROGRAM" "$1" --only catalog --whole-mm > "$1.whole.out"
+  add_up "$1.whole" "$2"
+}
+
+add_up() {
   awk -v name="$1" -v least="$2" '
     /^Slip / { slips += 1 }
     /^Final offsets/ { is_final = 1 }
