@@ -182,6 +182,10 @@ claims on `run` in [src/machine.stet](src/machine.stet) compare the program with
   that slip's first millisecond, crank position, first block, length and movements. A new entry leaves
   the earlier ones as they were.
 - **Offsets.** Each block's final offset is the exact sum of its movements in the catalog.
+- **Whole millimetres.** An offset is rounded to the nearest, and a half to the higher number. A
+  slip's rounded movements list the same blocks, and each is less than 1 mm from the true one. For the
+  slips that have been rounded so far, each block's add up to its rounded offset. That the printed
+  catalog takes every slip through this rounding is only tested.
 - **The crank** moves steadily through each stroke, and ends it at the right place and time, however
   much of it was skipped.
 - **Towers.** Each tower and seismograph is shaken by its own block and no other. One that's at rest
@@ -224,8 +228,10 @@ drum, so a mistake there would be in both.
   millisecond. The built program also logs 1,000,000 slips over 99.9 million years.
 - That `sediment`, `erode`, `bed` and `sees` change no other part. Drawn exhibits are printed with them
   and without.
+- That `--whole-mm` changes no other part, message or exit code, on a few examples.
 - Printing. The printed catalog is read back and compared with the outcome, and its movements are
-  added up. The pictures are compared with examples, and layers that touch are checked to differ.
+  added up, with `--whole-mm` and without. The pictures are compared with examples, and layers that
+  touch are checked to differ.
 
 Arithmetic is checked for overflow as the program runs, and indexes for their range, wherever that
 isn't ruled out when it's built. If such a check failed, the program would panic and exit with 101.

@@ -2,27 +2,61 @@
 //
 // Movements that were each rounded alone wouldn't add up to the final offset. So only offsets are
 // rounded, and a movement is the difference between the readings before and after it.
-import ./catalog { Movement }
+import ./catalog { Movement, moved }
 import ./units { millimetre }
 
 // A half goes to the higher number on both sides of zero. If it went away from zero, a movement
 // from -0.5 mm to 0.5 mm would read as 2, which is a whole millimetre out.
-pub fn nearest_mm(offset: Int) -> Int { (offset + millimetre / 2).floor_div(millimetre) }
+pub fn nearest_mm(offset: Int) -> Int {
+  claim is_nearest(result, offset)
 
-// `offsets` has exactly where the slips so far have left each block.
-pub type Ruler { offsets: List<Int> }
+  (offset + millimetre / 2).floor_div(millimetre)
+}
 
-pub fn Ruler.new(block_count: Size) -> Ruler { Ruler { offsets: List.filled(block_count, 0) } }
+spec fn is_nearest(mm: Int, micrometres: Int) -> Bool { -500 < 1000 * mm - micrometres <= 500 }
+
+// `offsets` has exactly where the slips so far have left each block, and `shown` has every movement
+// that `read` has returned. Those add up to each block's offset, to the nearest millimetre.
+pub type Ruler { offsets: List<Int>, shown: ProofOnly<List<Movement>> = proof_only([]) }
+  claim every block, offset in @offsets { is_nearest(moved(@shown, block), offset) }
+
+pub fn Ruler.new(block_count: Size) -> Ruler {
+  claim result.offsets.size == block_count and every offset in result.offsets { offset == 0 }
+  claim result.shown.is_empty()
+
+  Ruler { offsets: List.filled(block_count, 0) }
+}
 
 // Takes the next slip's movements, and returns them in whole millimetres.
 pub fn Ruler.read(edit self, movements: [Movement]) -> List<Movement> {
+  claim @shown == old @shown + result
+  claim @offsets.size == (old @offsets).size and every block, offset in @offsets {
+    offset == (old @offsets)[block] + moved(movements, block)
+  }
+
+  // The same blocks are listed, and no figure is as much as 1 mm from the true one.
+  claim result.size == movements.size
+    and every i, movement in movements { is_close(result[i], movement) }
+
   var rounded = List<Movement>()
-  for movement in movements {
+  for i, movement in movements {
+    invariant rounded.size == i and every j in 0..i { is_close(rounded[j], movements[j]) }
+    invariant @offsets.size == (old @offsets).size
+    invariant every block, offset in @offsets {
+      offset == (old @offsets)[block] + moved(movements[..i], block)
+        and is_nearest(moved(@shown, block) + moved(rounded, block), offset)
+    }
+
     before = @offsets[movement.block]
     after = before + movement.distance
     @offsets[movement.block] = after
     rounded.push(Movement { ..movement, distance: nearest_mm(after) - nearest_mm(before) })
   }
 
+  @shown = proof_only(@shown + rounded)
   rounded
+}
+
+spec fn is_close(rounded: Movement, exact: Movement) -> Bool {
+  rounded.block == exact.block and -1000 < 1000 * rounded.distance - exact.distance < 1000
 }
