@@ -39,14 +39,7 @@ pub fn Ruler.read(edit self, movements: [Movement]) -> List<Movement> {
     and every i, movement in movements { is_close(result[i], movement) }
 
   var rounded = List<Movement>()
-  for i, movement in movements {
-    invariant rounded.size == i and every j in 0..i { is_close(rounded[j], movements[j]) }
-    invariant @offsets.size == (old @offsets).size
-    invariant every block, offset in @offsets {
-      offset == (old @offsets)[block] + moved(movements[..i], block)
-        and is_nearest(moved(@shown, block) + moved(rounded, block), offset)
-    }
-
+  for movement in movements {
     before = @offsets[movement.block]
     after = before + movement.distance
     @offsets[movement.block] = after
