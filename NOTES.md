@@ -42,8 +42,9 @@
 - In whole millimetres, an offset goes to the nearest, and a half to the higher number. A movement is
   the block's rounded offset after the slip, less its rounded offset before. It's listed even if
   that's `0`.
-- The catalog's figures end in every 15th column, with `--whole-mm` or without. Only one that's too
-  long for its place, as 10000.000 is and 10000 isn't, pushes the rest of its line along.
+- The catalog's figures end in every 15th column, with `--whole-mm` or without. A block number from
+  1000 up pushes the rest of its line along. So does a figure of over 8 characters, as 10000.000 is
+  and 10000 isn't.
 - A script's lines may end with LF, CR LF or a lone CR.
 - A later setting replaces an earlier one. The last block's `link` has nothing to pull.
 - A tower's name is one word, and no two towers share one.
