@@ -167,25 +167,24 @@ of the last `crank` to have begun by that millisecond, and never any other kind 
 
 These hold for any exhibit whose run ends without a panic. "Stepping" means visiting every block in
 every millisecond, and skipping nothing. [src/stepping.stet](src/stepping.stet) defines it, and the
-claims on `run` in [src/machine.stet](src/machine.stet) compare the program with it.
+claims on `run` in [src/machine.stet](src/machine.stet) compare the program with it. A "stroke" is
+the movement that one `crank` line makes.
 
 - **Grips.** A stuck block stays exactly as it is unless its load exceeds its grip, and then it breaks
-  loose in that same millisecond. That includes the blocks far from a slip, which the program doesn't
-  visit.
+  loose in that same millisecond. That includes any blocks that the program passes over to save time.
 - **Skipping.** The final offsets, the towers, their falls and the ink on the drum are just what
   stepping gives.
-- **Stopping.** A run is stopped if stepping would fling a block or begin one slip more than the
-  catalog holds, and only then. It stops in the first such millisecond, with a reason that stepping
-  meets there, and blames the last stroke to have begun. A full catalog gives the crank's position in
-  that millisecond. A block is called too fast exactly when its momentum passes 10,000 N s.
+- **Stopping.** A run is stopped if stepping would fling a block (too fast, or off the track) or begin
+  one slip more than the catalog holds, and only then. It stops in the first such millisecond, gives a
+  reason that's true then, and blames the last stroke to have begun. A full catalog gives the crank's
+  position in that millisecond. A block is called too fast exactly when its momentum passes 10,000 N s.
 - **The catalog** has one entry for each slip that stepping gives, in order, and no others. Each has
   that slip's first millisecond, crank position, first block, length and movements. A new entry leaves
   the earlier ones as they were.
 - **Offsets.** Each block's final offset is the exact sum of its movements in the catalog.
 - **Whole millimetres.** An offset is rounded to the nearest, and a half to the higher number. A
-  slip's rounded movements list the same blocks, and each is less than 1 mm from the true one. For the
-  slips that have been rounded so far, each block's add up to its rounded offset. That the printed
-  catalog takes every slip through this rounding is only tested.
+  slip's rounded movements list the same blocks, and each is less than 1 mm from the true one. A
+  block's rounded movements add up to its rounded offset.
 - **The crank** moves steadily through each stroke, and ends it at the right place and time, however
   much of it was skipped.
 - **Towers.** Each tower and seismograph is shaken by its own block and no other. One that's at rest
@@ -195,24 +194,30 @@ claims on `run` in [src/machine.stet](src/machine.stet) compare the program with
 - **The end.** The run ends in the first millisecond, from the script's end on, in which everything
   is at rest. No slip would have come after that.
 - **Scripts.** One that's accepted has every tower, pen and trench on a block of the row.
-- **The ground.** Its final height, and the level for any millisecond of the script, are exact before
-  they're rounded down. The ground stands at that level at some moment from then on, and never
-  lower. No slip begins after the script's end.
+- **The ground.** Its final height is exact before it's rounded down. So is the level for any
+  millisecond of the script, which is the lowest that the ground stands from then on. No slip begins
+  after the script's end.
 - **A trench's groups.** A trench has just the slips in which the catalog lists its block, and each is
-  in exactly one group. The groups, their offsets and totals, and which are events all follow the
-  rules above. The last total is exactly the block's final offset.
+  in exactly one group. Given each slip's level, the groups, their offsets and totals, and which are
+  events all follow the rules in [Trench logs](#trench-logs). The last total is exactly the block's
+  final offset.
 - **The table's arithmetic.** For the times and the offset that it's given, each figure is exact before
-  it's rounded, and is left out just when there's too little to go on. Choosing those times and that
-  offset for each column is only tested.
+  it's rounded, and is left out just when there's too little to go on.
 
-The proofs stop in three places. They begin with the settings and strokes as they were read, and not
-with the script's text. They end with the numbers and the ink, and not with what's printed. And
-stepping uses the program's own arithmetic for one millisecond of a sliding block, a pendulum and the
-drum, so a mistake there would be in both.
+The proofs leave out four things, which are only tested:
+
+- **Reading.** They begin with the settings and strokes as they were read, and not with the script's
+  text.
+- **The physics.** Stepping uses the program's own arithmetic for one millisecond of a sliding block,
+  a swaying tower or seismograph, and the drum. A mistake there would be in both.
+- **Passing figures from one step to the next.** That's giving each slip the level for its own time,
+  choosing the times and the offset for each column of the table, and taking every slip through the
+  rounding to whole millimetres.
+- **Printing.** They end with the numbers and the ink, and not with what's printed.
 
 ## What's only tested
 
-- That arithmetic, including which pen draws which sway and when the drum turns. The whole outcome is
+- The physics, including which pen draws which sway and when the drum turns. The whole outcome is
   compared with that of a separately written model, on short scripts for up to 7 blocks, drawn from
   the whole range of every setting. A sliding block and a swaying tower also agree with the
   textbook's formulas. A swing that stops dead wouldn't have gone on to pass any `limit` by itself.
@@ -230,8 +235,8 @@ drum, so a mistake there would be in both.
   and without.
 - That `--whole-mm` changes no other part, message or exit code, on a few examples.
 - Printing. The printed catalog is read back and compared with the outcome, and its movements are
-  added up, with `--whole-mm` and without. The pictures are compared with examples, and layers that
-  touch are checked to differ.
+  added up, with `--whole-mm` and without. The pictures are compared with examples. A layer is checked
+  to differ from the one beneath it, in rows of up to 7 blocks, but not from those beside it.
 
 Arithmetic is checked for overflow as the program runs, and indexes for their range, wherever that
 isn't ruled out when it's built. If such a check failed, the program would panic and exit with 101.
