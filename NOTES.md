@@ -1,10 +1,7 @@
 # Notes
 
 ## Open questions
-- With `--whole-mm`, may a movement be shown as the further of its two whole millimetres? The ticket
-  gives the rounding only for final offsets, and rounding each movement alone would break rule 3: two
-  slips of 40.288 mm would be 40 and 40, over a final offset of 81. So they're shown as 40 and 41. The
-  ticket's 16.066 is `16` as a block's first movement, but could be `17` as a later one.
+None.
 
 ## Rules that must always hold
 1. A stuck block moves only when its load exceeds its grip, and then it always breaks loose.
