@@ -363,6 +363,21 @@ test "--whole-mm changes no other part, message or exit code" with scenarios {
   })
 }
 
+test "the help" with scenarios {
+  expected = """
+    usage: quake [options] [SCRIPT]
+    Cranks a row of spring-linked blocks until they slip, and prints the record.
+      --only NAME  print just this part of the record (one of traces, catalog, layers, log)
+      --whole-mm   print the catalog's movements and final offsets in whole millimetres
+      -h, --help
+
+    """
+  args = each("--help", "-h", "lone --help")
+  with_tool(() => {
+    expect run_command(args) == CommandResult { stdout: expected }
+  })
+}
+
 test "--whole-mm is in the help, and takes no value" with scenarios {
   with_tool(() => {
     expect run_command("--help").stdout.contains("  --whole-mm  ")

@@ -38,3 +38,10 @@ if [ -w /dev/full ]; then
   [ "$code" = 3 ] || { echo "lost output gave exit code $code"; exit 1; }
   expect_text err 'the output is incomplete'
 fi
+
+if [ -w /dev/full ]; then
+  code=0
+  "$PROGRAM" --help > /dev/full 2> err || code=$?
+  [ "$code" = 3 ] || { echo "lost help gave exit code $code"; exit 1; }
+  expect_text err 'the output is incomplete'
+fi
