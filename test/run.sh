@@ -32,16 +32,15 @@ expect_text err 'no such file or folder'
 expect_exit 0 "$PROGRAM" --help
 expect_text out usage
 
-if [ -w /dev/full ]; then
-  code=0
-  "$PROGRAM" lone > /dev/full 2> err || code=$?
-  [ "$code" = 3 ] || { echo "lost output gave exit code $code"; exit 1; }
-  expect_text err 'the output is incomplete'
-fi
+to_full_disk() { "$@" > /dev/full; }
+to_closed_output() { "$@" >&-; }
 
-if [ -w /dev/full ]; then
-  code=0
-  "$PROGRAM" --help > /dev/full 2> err || code=$?
-  [ "$code" = 3 ] || { echo "lost help gave exit code $code"; exit 1; }
-  expect_text err 'the output is incomplete'
-fi
+# Whatever the program has to print, and however that's lost, it says so and exits with 3.
+for args in --help -h 'lone --help' lone 'lone --whole-mm' \
+  'lone --only traces' 'lone --only catalog' 'lone --only layers' 'lone --only log'; do
+  for lose in to_full_disk to_closed_output; do
+    if [ "$lose" = to_full_disk ] && [ ! -w /dev/full ]; then continue; fi
+    expect_exit 3 "$lose" "$PROGRAM" $args
+    expect_text err 'the output is incomplete'
+  done
+done
