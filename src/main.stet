@@ -61,8 +61,22 @@ fn complain(exit_code: u8, message: Str) -> u8 {
   io.report(exit_code, "quake: {system.unquoted_line(message)}")
 }
 
+// Gives `print` the way to print a line, and returns the exit code. All of standard output goes
+// through here, since losing a line that's printed any other way would look like a panic.
+fn write_output(print: fn(fn(Str) fails io.Error) fails io.Error) -> u8 {
+  io.with_stdout(add => print(line => add("{line}\n"))) catch e {
+    return complain(3, "the output is incomplete: {e.text()}")
+  }
+
+  0
+}
+
 fn main() -> u8 {
-  options = cli.read<Options>("quake") catch e { return cli.report(e) }
+  options = cli.read<Options>("quake", prints_help: false) catch e {
+    if e.reason is not :help { return cli.report(e) }
+    return write_output(print_line => for line in e.help { print_line(line) })
+  }
+
   bytes = io.reader_or_stdin(options.script?.path()).read_all() catch e {
     return complain(2, "{e}")
   }
@@ -74,11 +88,5 @@ fn main() -> u8 {
 
   parts = parts_to_print(options.only, exhibit)
   precision: Precision = if options.whole_mm { :whole_mm } else { :exact }
-  io.with_stdout(add => {
-    print_report(parts, exhibit, outcome, precision, line => add("{line}\n"))
-  }) catch e {
-    return complain(3, "the output is incomplete: {e.text()}")
-  }
-
-  0
+  write_output(print_line => print_report(parts, exhibit, outcome, precision, print_line))
 }
