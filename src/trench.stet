@@ -70,10 +70,37 @@ fn beds_at(slips: [Slip], block: Size) -> List<Bed> {
   })
 }
 
+// How many rows lower a bed's foot is on the right than on the left.
+spec fn step_under(bed: Int, left: [Size], right: [Size]) -> Int {
+  right.count(other => other >= bed) - left.count(other => other >= bed)
+}
+
+// Whether `rows` is the nearest to an offset, with a half going away from zero, when 14 rows stand
+// for `total`.
+spec fn is_nearest(rows: Int, offset: Int, total: Int) -> Bool {
+  if offset == 0 { return rows == 0 }
+  excess = offset.sign() * (rows * total - 14 * offset)
+  -total < 2 * excess <= total
+}
+
 // Returns which bed each row has on the left of the fault and on the right, from the surface down.
 // A bed covers both sides with one row, and also fills the side that dropped: the left, if the
 // block went backward.
 fn sides(beds: [Bed]) -> (List<Size>, List<Size>) {
+  // The step at the foot of each bed shows its own movement and all younger beds'...
+  claim every i in 0..beds.size {
+    is_nearest(
+      step_under(i, result.0, result.1),
+      beds[i..].sum(bed => bed.distance),
+      beds.sum(bed => bed.distance.abs()),
+    )
+  }
+
+  // ...and is never the wrong way.
+  claim every i in 0..beds.size {
+    step_under(i, result.0, result.1) * beds[i..].sum(bed => bed.distance) >= 0
+  }
+
   total = beds.sum(bed => bed.distance.abs())
   var left = List<Size>(), right = List<Size>(), moved = 0, drawn = 0
   for index, bed in reverse beds {

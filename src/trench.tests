@@ -1,3 +1,4 @@
+import random
 import ./catalog { Movement, Onset }
 
 fn slip(block: Size, distance: Int) -> Slip {
@@ -28,4 +29,33 @@ test "the beds add up to the offset, and the wall is a rectangle" (distances: Li
   var lines = List<Text>()
   print(slips, 0, line => lines.push(line))
   for line in lines[min(3, lines.size)..] { expect line.cut(' ').0.char_count() == wall_width }
+}
+
+// How many of a printed wall's rows have one of these textures, at its left edge and at its right.
+fn thickness(wall: [Text], wanted: [Text]) -> (Int, Int) {
+  (
+    wall.count(row => wanted.any(one => row.starts_with(one))),
+    wall.count(row => wanted.any(one => row.cut(' ').0.ends_with(one))),
+  )
+}
+
+// Small movements are often exactly half a row, or cancel out.
+test "each printed step is the nearest to the truth, whichever way the slips went" (seed: u32) {
+  var rng = random.new(seed)
+  most = each(2, 7, 100_000)
+  slips = List.filled_by(1 + rng.below(20), _ => {
+    slip(0, (1 + rng.below(most)) * if rng.below(2) == 0 { 1 } else { -1 })
+  })
+
+  var lines = List<Text>()
+  print(slips, 0, line => lines.push(line))
+  distances = beds_at(slips, 0).map(bed => bed.distance)
+  total = max(distances.sum(distance => distance.abs()), 1)
+  for bed, distance in distances {
+    (left, right) = thickness(lines[4..], textures[bed..])
+    expect F64(right - left) == (F64(14 * distances[bed..].sum()) / F64(total)).round()
+
+    (own_left, own_right) = thickness(lines[4..], textures[bed..bed + 1])
+    expect (distance < 0 or own_left == 1) and (distance > 0 or own_right == 1)
+  }
 }
