@@ -24,6 +24,7 @@ None.
 11. No figure in whole millimetres is as much as 1 mm from the true one.
 12. `--whole-mm` changes only how the catalog's movements and final offsets are printed, and the line
     that gives their unit. It never changes what happened, another part, a message or an exit code.
+13. Every step in a trench wall is within half a row of the truth, and never the wrong way.
 
 ## Other rules
 - A slip is an unbroken run of milliseconds in which some block is sliding, so distant patches that
@@ -55,6 +56,7 @@ None.
 - In the layers, a backward slip wears away what earlier ones laid, and a movement of less than a row
   may not show. If some block has more than 12 slips, they're all grouped into at most 8 layers. A
   trench has at most 8 beds, and a backward slip drops its left side.
+- A bed is one row thick on the side of the wall that didn't drop.
 - Layers that touch have different textures, unless one slip lies on all 8 textures at once.
 - A log numbers its slips as the catalog does, so "slips 4 to 9" may span some that left its block
   alone.

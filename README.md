@@ -45,9 +45,12 @@ movement is the difference between the block's rounded offsets before and after 
 off a ruler. That way a block's movements still add up to its final offset, and each is less than 1 mm
 out. So equal slips may not look equal: two of 40.288 mm are shown as `40` and `41`, and end at `81`.
 
-**layers** stacks each block's slips up to its final offset, and draws the wall of any trench, where
-the older beds are offset further than the younger ones. That picture doesn't depend on the
-sediment, or on what the crew can see.
+**layers** stacks each block's slips up to its final offset.
+
+It also draws the wall of any trench. The step at the foot of each bed shows the sum of its own
+movement and all younger beds', to the nearest row, with a half going away from zero. 14 rows stand
+for all the beds' movements added without their signs. That picture doesn't depend on the sediment,
+or on what the crew can see.
 
 **log** is what a crew would read in each trench, beside what happened. See [Trench logs](#trench-logs).
 
@@ -194,6 +197,8 @@ the movement that one `crank` line makes.
 - **The end.** The run ends in the first millisecond, from the script's end on, in which everything
   is at rest. No slip would have come after that.
 - **Scripts.** One that's accepted has every tower, pen and trench on a block of the row.
+- **A trench's wall.** Given each bed's movement, the step at the foot of every bed is the nearest row
+  to the truth, and is never the wrong way.
 - **The ground.** Its final height is exact before it's rounded down. So is the level for any
   millisecond of the script, which is the lowest that the ground stands from then on. No slip begins
   after the script's end.
@@ -211,8 +216,8 @@ The proofs leave out four things, which are only tested:
 - **The physics.** Stepping uses the program's own arithmetic for one millisecond of a sliding block,
   a swaying tower or seismograph, and the drum. A mistake there would be in both.
 - **Passing figures from one step to the next.** That's giving each slip the level for its own time,
-  choosing the times and the offset for each column of the table, and taking every slip through the
-  rounding to whole millimetres.
+  choosing the times and the offset for each column of the table, gathering a wall's slips into beds,
+  and taking every slip through the rounding to whole millimetres.
 - **Printing.** They end with the numbers and the ink, and not with what's printed.
 
 ## What's only tested
@@ -235,7 +240,8 @@ The proofs leave out four things, which are only tested:
   and without.
 - That `--whole-mm` changes no other part, message or exit code, on a few examples.
 - Printing. The printed catalog is read back and compared with the outcome, and its movements are
-  added up, with `--whole-mm` and without. The pictures are compared with examples. A layer is checked
+  added up, with `--whole-mm` and without. The pictures are compared with examples. A wall's steps
+  and beds are measured as printed, for slips drawn in both directions. A layer is checked
   to differ from the one beneath it, in rows of up to 7 blocks, but not from those beside it.
 
 Arithmetic is checked for overflow as the program runs, and indexes for their range, wherever that

@@ -102,15 +102,36 @@ fn sides(beds: [Bed]) -> (List<Size>, List<Size>) {
   }
 
   total = beds.sum(bed => bed.distance.abs())
-  var left = List<Size>(), right = List<Size>(), moved = 0, drawn = 0
+  var left = List<Size>(), right = List<Size>(), offset = 0
   for index, bed in reverse beds {
-    // Rounding the running total keeps the errors from adding up.
-    moved += bed.distance.abs()
-    fill = if total == 0 { 0 } else { (2 * offset_rows * moved + total) / (2 * total) - drawn }
-    drawn += fill
-    left.grow_by(if bed.distance < 0 { 1 + fill } else { 1 }, index)
-    right.grow_by(if bed.distance > 0 { 1 + fill } else { 1 }, index)
+    invariant offset == beds[index..].sum(bed => bed.distance)
+    invariant (every other in left { other >= index }) and every other in right { other >= index }
+    invariant every i in index..beds.size {
+      is_nearest(step_under(i, left, right), beds[i..].sum(bed => bed.distance), total)
+    }
+
+    // Each step is rounded from its own offset, so that errors can't add up from bed to bed.
+    offset += bed.distance
+    step = rows_for(offset, total)
+    fill = step - (right.size - left.size)
+    spec (left_above, right_above) = (left, right)
+    left.grow_by(1 + max(-fill, 0), index)
+    right.grow_by(1 + max(fill, 0), index)
+    prove left.count(other => other >= index) == left.size
+    prove right.count(other => other >= index) == right.size
+    prove every i in index + 1..beds.size {
+      step_under(i, left, right) == step_under(i, left_above, right_above)
+    }
   }
 
   (left, right)
+}
+
+// Returns the nearest number of rows to an offset. A half goes away from zero.
+fn rows_for(offset: Int, total: Int) -> Int {
+  require offset.abs() <= total
+  claim is_nearest(result, offset, total)
+
+  if total == 0 { return 0 }
+  offset.mul_div(offset_rows, total, :half_up) else panic("it's at most 14 rows")
 }
