@@ -1,5 +1,7 @@
 import random
 import ./catalog { Movement, Onset }
+import ./machine
+import ./script
 
 // Makes a slip from each list of distances, which has one for every block.
 fn slips_of(table: [List<Int>]) -> List<Slip> {
@@ -67,6 +69,77 @@ test "layers that touch can be told apart, whichever way the slips went" (seed: 
       }
     }
   }
+}
+
+fn picture(slips: [Slip], offsets: [Position]) -> List<Text> {
+  var lines = List<Text>()
+  print(slips, offsets, line => lines.push(line))
+  lines
+}
+
+// The texture that's printed in each row of each block's column, from the bottom up.
+fn printed_textures(lines: [Text], block_count: Int) -> List<List<Char>> {
+  width = (picture_width / block_count).clamp(1, widest_column)
+  var columns = List<List<Char>>(), panel = List<List<Char>>()
+  for line in lines {
+    chars = line.char_list()
+    if chars.find_where(char => char is '│' | '┬') is some(axis) {
+      panel.insert(0, copy chars[axis + 1..])
+    } else if chars.has('└') {
+      for i in 0..min(block_count - columns.size, picture_width) {
+        // A number can reach the left of its cell, but not the right.
+        columns.push(panel.map(row => row.get((i + 1) * width - 1) else ' '))
+      }
+
+      panel.clear()
+    }
+  }
+
+  columns
+}
+
+// Returns the pairs of slips that share an edge and are printed with the same texture. It also
+// checks that each slip has just one texture.
+fn lookalikes(slips: [Slip], offsets: [Position]) -> Set<(Int, Int)> {
+  scale = Scale.covering(min(offsets.min() else 0, 0), max(offsets.max() else 0, 0))
+  columns = paint(slips, slips_per_layer(slips, offsets.size), offsets, scale)
+  printed = printed_textures(picture(slips, offsets), offsets.size)
+  var texture_of = Map<Int, Char>(), pairs = Set<(Int, Int)>()
+  for block, column in columns {
+    for row, cell in column {
+      layer = cell else continue
+      texture = printed[block][row]
+      expect textures.has("{texture}")
+      expect texture_of.get_or_insert(layer.first_slip, texture) == texture
+
+      // The first block of a panel has nothing on its left.
+      for (x, y) in [(block, row - 1), (block - 1, row)] {
+        if y < 0 or (x < block and block % 64 == 0) { continue }
+        if columns[x][y] is some(other)
+            and other.first_slip != layer.first_slip
+            and printed[x][y] == texture {
+          pairs.add((other.first_slip, layer.first_slip))
+        }
+      }
+    }
+  }
+
+  pairs
+}
+
+const warning = "Some layers that touch have the same texture."
+const talk: Str = embed "../examples/talk.quake"
+
+test "slips that lie side by side, or one above the other, don't look like one" {
+  text = each(
+    talk,
+    "blocks 20 link 70N/m grip 3N\nblock 3 grip 2N\ncrank 90mm over 1h\n",
+    "blocks 12 link 70N/m grip 3N\nblock 4 grip 5N\nblock 9 grip 5N\nblock 11 grip 5N\n"
+      + "crank 150mm over 1h\n",
+  )
+  outcome = machine.run(script.parse(text))
+  expect lookalikes(outcome.slips, outcome.offsets).keys() == []
+  expect not picture(outcome.slips, outcome.offsets).has(warning)
 }
 
 test "many slips share a few layers" {
