@@ -77,6 +77,12 @@ fn picture(slips: [Slip], offsets: [Position]) -> List<Text> {
   lines
 }
 
+// Which slip each cell of that picture belongs to.
+fn painted(slips: [Slip], offsets: [Position]) -> List<Column> {
+  scale = Scale.covering(min(offsets.min() else 0, 0), max(offsets.max() else 0, 0))
+  paint(slips, slips_per_layer(slips, offsets.size), offsets, scale)
+}
+
 // The texture that's printed in each row of each block's column, from the bottom up.
 fn printed_textures(lines: [Text], block_count: Int) -> List<List<Char>> {
   width = (picture_width / block_count).clamp(1, widest_column)
@@ -101,8 +107,7 @@ fn printed_textures(lines: [Text], block_count: Int) -> List<List<Char>> {
 // Returns the pairs of slips that share an edge and are printed with the same texture. It also
 // checks that each slip has just one texture.
 fn lookalikes(slips: [Slip], offsets: [Position]) -> Set<(Int, Int)> {
-  scale = Scale.covering(min(offsets.min() else 0, 0), max(offsets.max() else 0, 0))
-  columns = paint(slips, slips_per_layer(slips, offsets.size), offsets, scale)
+  columns = painted(slips, offsets)
   printed = printed_textures(picture(slips, offsets), offsets.size)
   var texture_of = Map<Int, Char>(), pairs = Set<(Int, Int)>()
   for block, column in columns {
@@ -140,6 +145,84 @@ test "slips that lie side by side, or one above the other, don't look like one" 
   outcome = machine.run(script.parse(text))
   expect lookalikes(outcome.slips, outcome.offsets).keys() == []
   expect not picture(outcome.slips, outcome.offsets).has(warning)
+}
+
+// A slip moves up to `patches` runs of blocks, mostly forward. Scattered slips crowd a picture.
+fn drawn_slips(seed: u32, patches: Int) -> (List<Slip>, List<Position>) {
+  var rng = random.new(seed), table = List<List<Int>>()
+  block_count = 1 + rng.below(if rng.below(2) == 0 { 20 } else { 140 })
+  for _ in 0..1 + rng.below(40) {
+    var distances = List.filled(block_count, 0)
+    for _ in 0..1 + rng.below(patches) {
+      first = rng.below(block_count)
+      end = min(first + 1 + rng.below(1 + block_count / (2 * patches)), block_count)
+      for block in first..end { distances[block] = rng.below(8) - 1 }
+    }
+
+    table.push(distances)
+  }
+
+  // The picture is never empty.
+  table[0][0] += 1 + table.sum(row => row[0].abs())
+  (slips_of(table), List.filled_by(block_count, block => Position(table.sum(row => row[block]))))
+}
+
+// The textures of the other slips that one slip touches.
+fn textures_around(slip: Int, columns: [Column], printed: [List<Char>]) -> Set<Char> {
+  var found = Set<Char>()
+  for block, column in columns {
+    for row, cell in column {
+      if cell?.first_slip != slip { continue }
+      for (x, y) in [(block, row - 1), (block, row + 1), (block - 1, row), (block + 1, row)] {
+        if 0 <= x < columns.size
+            and 0 <= y < rows
+            and columns[x][y] is some(other)
+            and other.first_slip != slip {
+          found.add(printed[x][y])
+        }
+      }
+    }
+  }
+
+  found
+}
+
+test "slips that touch only look alike if the textures ran out, and the picture says so" (
+  seed: u32,
+) {
+  (slips, offsets) = drawn_slips(seed, each(1, 4, 12))
+  lines = picture(slips, offsets)
+  pairs = lookalikes(slips, offsets)
+  expect lines.count(line => line == warning) == Int(not pairs.is_empty())
+
+  printed = printed_textures(lines, offsets.size)
+  for (a, b) in pairs {
+    expect [a, b].any(slip => textures_around(slip, painted(slips, offsets), printed).size == 8)
+  }
+}
+
+test "the drawn pictures are crowded and not, grouped and not, and in several panels" {
+  pictures = List.filled_by(40, seed => {
+    (slips, offsets) = drawn_slips(u32(seed), if seed % 2 == 0 { 1 } else { 12 })
+    picture(slips, offsets)
+  })
+
+  expect 0 < pictures.count(lines => lines.has(warning)) < 20
+  expect 0 < pictures.count(lines => lines[2].contains("several slips")) < 20
+  expect pictures.any(lines => lines.count(line => line.contains("└")) == 3)
+}
+
+test "grouped layers, and those of 8 slips or fewer, take the textures in order" (seed: u32) {
+  (slips, offsets) = drawn_slips(seed, each(1, 4, 12))
+  per_layer = slips_per_layer(slips, offsets.size)
+  if per_layer == 1 and slips.size > 8 { return }
+  printed = printed_textures(picture(slips, offsets), offsets.size)
+  for block, column in painted(slips, offsets) {
+    for row, cell in column {
+      layer = cell else continue
+      expect "{printed[block][row]}" == textures[(layer.first_slip - 1) / per_layer]
+    }
+  }
 }
 
 test "many slips share a few layers" {
