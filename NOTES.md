@@ -25,6 +25,8 @@ None.
 12. `--whole-mm` changes only how the catalog's movements and final offsets are printed, and the line
     that gives their unit. It never changes what happened, another part, a message or an exit code.
 13. Every step in a trench wall is within half a row of the truth, and never the wrong way.
+14. Each slip keeps one texture. Two slips that touch in the layers never share one, unless the picture
+    says so, and it only says so if they do.
 
 ## Other rules
 - A slip is an unbroken run of milliseconds in which some block is sliding, so distant patches that
@@ -57,7 +59,9 @@ None.
   may not show. If some block has more than 12 slips, they're all grouped into at most 8 layers. A
   trench has at most 8 beds, and a backward slip drops its left side.
 - A bed is one row thick on the side of the wall that didn't drop.
-- Layers that touch have different textures, unless one slip lies on all 8 textures at once.
+- Grouped layers, and those of 8 slips or fewer, take the textures in order.
+- A row of over 64 blocks is drawn in panels. Slips that only meet between two panels get different
+  textures if they can, but the picture doesn't say so if they can't, since no cells share an edge.
 - A log numbers its slips as the catalog does, so "slips 4 to 9" may span some that left its block
   alone.
 - `sediment 0mm/y` is enough to have the log printed, and `erode` alone isn't.

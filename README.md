@@ -45,9 +45,14 @@ movement is the difference between the block's rounded offsets before and after 
 off a ruler. That way a block's movements still add up to its final offset, and each is less than 1 mm
 out. So equal slips may not look equal: two of 40.288 mm are shown as `40` and `41`, and end at `81`.
 
-**layers** stacks each block's slips up to its final offset.
+**layers** stacks each block's slips up to its final offset. Each slip has one texture, and slips whose
+cells share an edge get different ones. There are only 8, so a crowded picture can run out, if a slip
+touches 8 others that already have them all. A line above the picture then says
+`Some layers that touch have the same texture.` It's rare, and comes of slips that lie in many patches,
+as when a brisk crank drags a long, rough row. The program doesn't go back on a choice, so a
+picture may run out where trying every choice would have found a way.
 
-It also draws the wall of any trench. The step at the foot of each bed shows the sum of its own
+This part also draws the wall of any trench. The step at the foot of each bed shows the sum of its own
 movement and all younger beds', to the nearest row, with a half going away from zero. 14 rows stand
 for all the beds' movements added without their signs. That picture doesn't depend on the sediment,
 or on what the crew can see.
@@ -241,8 +246,9 @@ The proofs leave out four things, which are only tested:
 - That `--whole-mm` changes no other part, message or exit code, on a few examples.
 - Printing. The printed catalog is read back and compared with the outcome, and its movements are
   added up, with `--whole-mm` and without. The pictures are compared with examples. A wall's steps
-  and beds are measured as printed, for slips drawn in both directions. A layer is checked
-  to differ from the one beneath it, in rows of up to 7 blocks, but not from those beside it.
+  and beds are measured as printed, for slips drawn in both directions.
+- The layers' textures. They're read back from drawn pictures of up to 140 blocks. Each slip has one,
+  slips that touch only share one if they ran out, and the line that says so is there just when they do.
 
 Arithmetic is checked for overflow as the program runs, and indexes for their range, wherever that
 isn't ruled out when it's built. If such a check failed, the program would panic and exit with 101.

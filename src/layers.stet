@@ -2,6 +2,7 @@
 // is a layer across the blocks that it moved.
 import ./catalog { Slip }
 import ./quantity { thousandths }
+import ./texturing
 import ./units { Position }
 
 const rows = 24
@@ -14,8 +15,10 @@ const most_layers_in_a_column = 12
 
 pub const textures: List<Text> = ["░", "▓", "·", "▒", "=", "█", "o", "~"]
 
-// A layer is named for its first slip, counting from 1.
-data Layer { first_slip: Int, texture: Size }
+// A layer is named for its first slip, counting from 1. It gets its texture once all are laid.
+data Layer { first_slip: Int, texture: Size = 0 }
+
+fn Layer.index(self, per_layer: Int) -> Size { (@first_slip - 1) / per_layer }
 
 type Column = [Layer?; rows]
 
@@ -66,6 +69,10 @@ pub fn print<E>(slips: [Slip], offsets: [Position], print_line: fn(Str) fails E)
 
   scale = Scale.covering(bottom, top)
   columns = paint(slips, per_layer, offsets, scale)
+  if columns.chunks(picture_width).any(panel => has_lookalikes(panel)) {
+    print_line("Some layers that touch have the same texture.")
+  }
+
   width = (picture_width / columns.size).clamp(1, widest_column)
   for first in 0..columns.size by picture_width {
     print_line("")
@@ -106,18 +113,10 @@ fn slips_per_layer(slips: [Slip], block_count: Size) -> Int {
 fn paint(slips: [Slip], per_layer: Int, offsets: [Position], scale: Scale) -> List<Column> {
   var columns = List<Column>(), reached = List.filled(offsets.size, 0)
   columns.grow_to(offsets.size, [none; rows])
-  var texture = textures.size - 1
   start = scale.level(0)
 
   for index, slip in slips {
-    if index % per_layer == 0 {
-      texture = next_texture(texture, choice => slip.movements.any(movement => {
-        level = scale.level(reached[movement.block])
-        outermost(columns[movement.block], start, level)?.texture == choice
-      }))
-    }
-
-    layer = Layer { first_slip: index - index % per_layer + 1, texture }
+    layer = Layer { first_slip: index - index % per_layer + 1 }
     for movement in slip.movements {
       from = scale.level(reached[movement.block])
       reached[movement.block] += movement.distance
@@ -132,22 +131,41 @@ fn paint(slips: [Slip], per_layer: Int, offsets: [Position], scale: Scale) -> Li
     column[max(start, end)..].fill(none)
   }
 
+  add_textures(edit columns, slips.size, per_layer)
   columns
 }
 
-// The layer at the far end of a column that runs from `start` to `level`, up or down.
-fn outermost(column: Column, start: Int, level: Int) -> Layer? {
-  if level > start { column[level - 1] } else if level < start { column[level] } else { none }
+// This has to wait for the finished picture, since any later slip can change which layers touch.
+fn add_textures(edit columns: List<Column>, slip_count: Int, per_layer: Int) {
+  var neighbours = List.filled(slip_count.ceil_div(per_layer), Set<Size>())
+  for_each_contact(columns, (a, b) => {
+    neighbours[a.index(per_layer)].add(b.index(per_layer))
+    neighbours[b.index(per_layer)].add(a.index(per_layer))
+  })
+
+  chosen = texturing.choose(neighbours, textures.size)
+  for edit column in columns {
+    for edit cell in column {
+      if edit cell is some(layer) { layer.texture = chosen[layer.index(per_layer)] }
+    }
+  }
 }
 
-// Takes the textures in turn, but passes over those that the new layer would lie on, if it can.
-fn next_texture(last: Size, is_underneath: fn(Size) -> Bool) -> Size {
-  for step in 1..=textures.size {
-    choice = (last + step) % textures.size
-    if not is_underneath(choice) { return choice }
+// Visits each edge that's shared by the cells of two layers.
+fn for_each_contact(columns: [Column], visit: fn(Layer, Layer)) {
+  for i, column in columns {
+    for row, cell in column {
+      layer = cell else continue
+      if row > 0 and column[row - 1] is some(below) and below != layer { visit(layer, below) }
+      if i > 0 and columns[i - 1][row] is some(beside) and beside != layer { visit(layer, beside) }
+    }
   }
+}
 
-  (last + 1) % textures.size
+fn has_lookalikes(panel: [Column]) -> Bool {
+  var found = false
+  for_each_contact(panel, (a, b) => if a.texture == b.texture { found = true })
+  found
 }
 
 fn print_panel<E>(

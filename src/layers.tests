@@ -147,6 +147,22 @@ test "slips that lie side by side, or one above the other, don't look like one" 
   expect not picture(outcome.slips, outcome.offsets).has(warning)
 }
 
+// Each pair of slips has a block to itself, where one lies on the other.
+test "8 slips can all touch each other, but 9 run out, and a line above the picture says so" {
+  count = each(8, 9)
+  var table = List.filled(count, List<Int>())
+  for a in 0..count {
+    for b in 0..a {
+      for slip, edit distances in table { distances.extend([Int(slip == a or slip == b), 0]) }
+    }
+  }
+
+  offsets = List.filled_by(table[0].size, block => Position(table.sum(row => row[block])))
+  lines = picture(slips_of(table), offsets)
+  expect lookalikes(slips_of(table), offsets).size == count - 8
+  expect lines[3] == if count == 9 { warning } else { "" }
+}
+
 // A slip moves up to `patches` runs of blocks, mostly forward. Scattered slips crowd a picture.
 fn drawn_slips(seed: u32, patches: Int) -> (List<Slip>, List<Position>) {
   var rng = random.new(seed), table = List<List<Int>>()

@@ -132,26 +132,26 @@ LAYERS OF OFFSET
 Each column is a block, and its height is its offset in mm.
 Each layer is one slip, and has its number if there's room.
 
-100.000 ┬▓▓ 25 ▓▓
-        │▓▓▓▓▓▓▓▓~~ 23 ~~                                ·· 26 ··
-        │oo 22 oo~~~~~~~~                ▒▒ 27 ▒▒·· 26 ··········░░ 24 ░░
-        │oooooooo~~~~~~~~~~ 23 ~~        ▒▒▒▒▒▒▒▒········░░ 24 ░░░░░░░░░░
- 80.000 ┬▒▒ 19 ▒▒██ 21 ██~~~~~~~~~~ 23 ~~~~ 23 ~~~~ 23 ~~░░░░░░░░░░░░░░░░
-        │▒▒▒▒▒▒▒▒████████~~~~~~~~~~~~~~~~~~~~~~~~▒▒ 19 ▒▒== 20 ==░░░░░░░░
-        │▒▒▒▒▒▒▒▒▒▒ 19 ▒▒~~~~~~~~~~~~~~~~▒▒ 19 ▒▒▒▒▒▒▒▒▒▒========▓▓ 17 ▓▓
-        │▒▒▒▒▒▒▒▒▒▒▒▒▒▒▒▒▒▒ 19 ▒▒~~~~~~~~▒▒▒▒▒▒▒▒▒▒▒▒▒▒▒▒▓▓ 17 ▓▓▓▓▓▓▓▓▓▓
- 60.000 ┬░░ 16 ░░·· 18 ··▒▒▒▒▒▒▒▒▒▒ 19 ▒▒▒▒▒▒▒▒▒▒▓▓ 17 ▓▓▓▓▓▓▓▓▓▓▓▓▓▓▓▓▓▓
-        │░░░░░░░░········▒▒▒▒▒▒▒▒▒▒▒▒▒▒▒▒▓▓ 17 ▓▓▓▓▓▓▓▓▓▓▓▓▓▓▓▓▓▓▓▓▓▓▓▓▓▓
-        │░░░░░░░░░░ 16 ░░▒▒▒▒▒▒▒▒▒▒▒▒▒▒▒▒▓▓▓▓▓▓▓▓▓▓▓▓▓▓▓▓▓▓▓▓▓▓▓▓▓▓▓▓▓▓▓▓
-        │░░░░░░░░░░░░░░░░▒▒▒▒▒▒▒▒▒▒▒▒▒▒▒▒▓▓▓▓▓▓▓▓~~ 15 ~~~~ 15 ~~▓▓▓▓▓▓▓▓
- 40.000 ┬▒▒ 12 ▒▒░░░░░░░░░░ 16 ░░~~ 15 ~~~~ 15 ~~~~~~~~~~~~~~~~~~oo 14 oo
-        │▒▒▒▒▒▒▒▒·· 11 ··░░░░░░░░~~~~~~~~~~~~~~~~== 13 ==oo 14 oooooooooo
-        │▓▓ 10 ▓▓········░░░░░░░░~~~~~~~~== 13 ==========oooooooooooooooo
-        │▓▓▓▓▓▓▓▓·········· 11 ··~~~~~~~~========oo 7 ooo██ 6 ███oooooooo
- 20.000 ┬== 5 ===~~ 8 ~~~·········· 11 ··░░ 9 ░░░oooooooo██████████ 6 ███
-        │========~~~~~~~~················░░░░░░░░▒▒ 4 ▒▒▒████████████████
-        │░░ 1 ░░░▓▓ 2 ▓▓▓·················· 3 ····· 3 ····· 3 ···████████
-        │░░░░░░░░▓▓▓▓▓▓▓▓········································████████
+100.000 ┬░░ 25 ░░
+        │░░░░░░░░oo 23 oo                                ▓▓ 26 ▓▓
+        │██ 22 ██oooooooo                ·· 27 ··▓▓ 26 ▓▓▓▓▓▓▓▓▓▓~~ 24 ~~
+        │████████oooooooooo 23 oo        ········▓▓▓▓▓▓▓▓~~ 24 ~~~~~~~~~~
+ 80.000 ┬░░ 19 ░░== 21 ==oooooooooo 23 oooo 23 oooo 23 oo~~~~~~~~~~~~~~~~
+        │░░░░░░░░========oooooooooooooooooooooooo░░ 19 ░░▒▒ 20 ▒▒~~~~~~~~
+        │░░░░░░░░░░ 19 ░░oooooooooooooooo░░ 19 ░░░░░░░░░░▒▒▒▒▒▒▒▒▓▓ 17 ▓▓
+        │░░░░░░░░░░░░░░░░░░ 19 ░░oooooooo░░░░░░░░░░░░░░░░▓▓ 17 ▓▓▓▓▓▓▓▓▓▓
+ 60.000 ┬▓▓ 16 ▓▓·· 18 ··░░░░░░░░░░ 19 ░░░░░░░░░░▓▓ 17 ▓▓▓▓▓▓▓▓▓▓▓▓▓▓▓▓▓▓
+        │▓▓▓▓▓▓▓▓········░░░░░░░░░░░░░░░░▓▓ 17 ▓▓▓▓▓▓▓▓▓▓▓▓▓▓▓▓▓▓▓▓▓▓▓▓▓▓
+        │▓▓▓▓▓▓▓▓▓▓ 16 ▓▓░░░░░░░░░░░░░░░░▓▓▓▓▓▓▓▓▓▓▓▓▓▓▓▓▓▓▓▓▓▓▓▓▓▓▓▓▓▓▓▓
+        │▓▓▓▓▓▓▓▓▓▓▓▓▓▓▓▓░░░░░░░░░░░░░░░░▓▓▓▓▓▓▓▓~~ 15 ~~~~ 15 ~~▓▓▓▓▓▓▓▓
+ 40.000 ┬▒▒ 12 ▒▒▓▓▓▓▓▓▓▓▓▓ 16 ▓▓~~ 15 ~~~~ 15 ~~~~~~~~~~~~~~~~~~oo 14 oo
+        │▒▒▒▒▒▒▒▒░░ 11 ░░▓▓▓▓▓▓▓▓~~~~~~~~~~~~~~~~== 13 ==oo 14 oooooooooo
+        │▓▓ 10 ▓▓░░░░░░░░▓▓▓▓▓▓▓▓~~~~~~~~== 13 ==========oooooooooooooooo
+        │▓▓▓▓▓▓▓▓░░░░░░░░░░ 11 ░░~~~~~~~~========oo 7 ooo██ 6 ███oooooooo
+ 20.000 ┬== 5 ===~~ 8 ~~~░░░░░░░░░░ 11 ░░▓▓ 9 ▓▓▓oooooooo██████████ 6 ███
+        │========~~~~~~~~░░░░░░░░░░░░░░░░▓▓▓▓▓▓▓▓▒▒ 4 ▒▒▒████████████████
+        │░░ 1 ░░░▓▓ 2 ▓▓▓░░░░░░░░░░░░░░░░·· 3 ····· 3 ····· 3 ···████████
+        │░░░░░░░░▓▓▓▓▓▓▓▓░░░░░░░░░░░░░░░░························████████
   0.000 └────────────────────────────────────────────────────────────────
   block     1       2       3       4       5       6       7       8
 
