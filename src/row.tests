@@ -1,3 +1,4 @@
+import random
 import ./block { newton }
 import ./units { millimetre }
 
@@ -36,4 +37,42 @@ test "a slip wakes sleeping blocks on both sides, and treats them alike" {
 test "a block with no spring is towed by its link" {
   offsets = offsets_after([weak, Settings { ..weak, spring: 0 }], 100 * millimetre)
   expect offsets[1] > 0 and (offsets[0] - offsets[1]).abs() <= 10 * millimetre
+}
+
+// Whether the next tick will visit a block.
+fn Row.visits(self, i: Int) -> Bool { @first <= i < @end }
+
+// The weak blocks set slips off, which run along the row in both directions, meet, or are stopped
+// by a strong one. A heavy block is still sliding long after those around it have stuck.
+fn long_row(edit rng: random.Rng) -> List<Settings> {
+  var settings = List.filled(1 + rng.below(80), Settings {})
+  for _ in 0..1 + rng.below(6) {
+    settings[rng.below(settings.size)] = match rng.below(4) {
+      0 => Settings { grip: 20 * newton }
+      1 => Settings { mass: 10_000, grip: 3_900_000, sliding: 10 }
+      else => Settings { grip: 3_900_000 }
+    }
+  }
+
+  settings
+}
+
+test "ticks only visit the blocks that have slid lately, and their neighbours" (seed: u32) {
+  var rng = random.new(seed)
+  var row = Row.new(long_row(edit rng))
+  var last_slid = List.filled(row.blocks.size, -1000), now = 0
+
+  // The crank stays put, or else creeps on until the rest of the row goes too.
+  speed = rng.below(3)
+  while row.tick(65_001 + speed * min(now, 1000)) {
+    now += 1
+    for i, block in row.blocks {
+      if not block.is_stuck() { last_slid[i] = now }
+    }
+
+    for i in 0..last_slid.size {
+      nearby = last_slid[max(i - 1, 0)..min(i + 2, last_slid.size)]
+      expect not row.visits(i) or nearby.any(tick => now - tick < 100)
+    }
+  }
 }
