@@ -60,7 +60,7 @@ or on what the crew can see.
 **log** is what a crew would read in each trench, beside what happened. See [Trench logs](#trench-logs).
 
 It exits with 1 for a mistake in the script or a run that was stopped, 2 for a wrong option or a file
-that can't be read, and 3 if output was lost.
+that can't be read, and 3 if output was lost, whether that's the record or the help.
 
 ## Scripts
 
@@ -101,11 +101,13 @@ million blocks, the track runs 1000 km each way, and a script can last 100 milli
 under 0.1 mm stops dead with its block, so many such sways never add up to a larger one.
 
 Time goes by the shaking, and not by the years. Ten thousand years of examples/alpine.quake, which is
-115,000 slips, took 3 seconds. A rough row of 10,000 blocks took 26 seconds for 36,000 slips. A rough
-row that's twice as long takes four or five times as long.
+115,000 slips, took 2.5 seconds. One slip that ran along 100,000 blocks took 0.2 seconds, and along a
+million 2 seconds, whether it began at an end or in the middle. But each slip also takes a look at the
+whole row. So a rough row of 10,000 blocks took 10 seconds for 47,000 slips, and one that's twice as
+long takes three or four times as long.
 
 The whole record is kept until the run ends, so a run's memory grows with its slips and its shaking.
-`blocks 8` with `crank 480km at 27mm/y` took 26 seconds and 660 MB to fill the catalog. More blocks,
+`blocks 8` with `crank 480km at 27mm/y` took 20 seconds and 660 MB to fill the catalog. More blocks,
 more pens and towers, longer swaying and a faster drum all take more.
 
 ## Trench logs
@@ -247,8 +249,11 @@ The proofs leave out four things, which are only tested:
 - Printing. The printed catalog is read back and compared with the outcome, and its movements are
   added up, with `--whole-mm` and without. The pictures are compared with examples. A wall's steps
   and beds are measured as printed, for slips drawn in both directions.
-- The layers' textures. They're read back from drawn pictures of up to 140 blocks. Each slip has one,
-  slips that touch only share one if they ran out, and the line that says so is there just when they do.
+- The layers' textures, which are read back from drawn pictures of up to 140 blocks. Each slip has
+  one. Slips that touch only share one if the textures ran out, and the picture says so just then.
+- Speed. In drawn rows, a millisecond of sliding only visits the blocks that have slid lately and their
+  neighbours. The built program runs one slip along a million blocks, under a time limit.
+- That a record or the help exits with 3 if it's sent to a full disk or a closed output.
 
 Arithmetic is checked for overflow as the program runs, and indexes for their range, wherever that
 isn't ruled out when it's built. If such a check failed, the program would panic and exit with 101.

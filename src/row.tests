@@ -40,7 +40,7 @@ test "a block with no spring is towed by its link" {
 }
 
 // Whether the next tick will visit a block.
-fn Row.visits(self, i: Int) -> Bool { @first <= i < @end }
+fn Row.visits(self, i: Int) -> Bool { @awake.any(run => run.first <= i < run.end) }
 
 // The weak blocks set slips off, which run along the row in both directions, meet, or are stopped
 // by a strong one. A heavy block is still sliding long after those around it have stuck.

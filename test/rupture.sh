@@ -36,3 +36,11 @@ run 100000 1 2
 
 run 100000 50000 1
 { log 1 44.602 17.203; echo; log 100000 44.602 17.203; } | diff - out
+
+# The longest row, with the slip running both ways. Its two ends move alike.
+run 1000000 500000 1
+grep '^Event' out > events
+if [ "$(grep -c ' slip 1$' events)" != 2 ] || [ "$(uniq events | wc -l)" != 1 ]; then
+  echo "the longest row's ends had: $(cat events)"
+  exit 1
+fi
