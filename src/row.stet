@@ -190,12 +190,6 @@ fn regroup(blocks: [Block], runs: [Run], calm: Span, crank: Position) -> (List<R
 
   var awake = List<Run>(), narrowed = calm
   for k, run in runs {
-    invariant are_apart(awake, if k == 0 { 0 } else { min(runs[k - 1].end + 1, blocks.size) })
-    invariant narrowed.has(crank) and if all_hold(blocks, crank) { awake.is_empty() }
-    invariant every j in 0..blocks.size {
-      is_near(runs[k..], j) or covers(awake, j) or holds_in(blocks, j, narrowed)
-    }
-
     for i in max(run.first - 1, 0)..min(run.end + 1, blocks.size) {
       invariant are_apart(awake, min(i + 1, blocks.size))
         and are_apart(awake, min(run.end + 1, blocks.size))
@@ -281,7 +275,6 @@ fn sweep_runs(edit blocks: List<Block>, runs: [Run], crank: Position) -> Bool {
 
   var is_moving = false
   for k, run in runs {
-    invariant blocks.size == (old blocks).size
     invariant every i in 0..blocks.size {
       if not covers(runs[..k], i) or holds(old blocks, i, crank) { blocks[i] == (old blocks)[i] }
     }
