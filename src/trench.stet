@@ -70,6 +70,10 @@ fn beds_at(slips: [Slip], block: Size) -> List<Bed> {
   })
 }
 
+spec fn is_youngest_first(side: [Size]) -> Bool {
+  every depth in 1..side.size { side[depth - 1] >= side[depth] }
+}
+
 // How many rows lower a bed's foot is on the right than on the left.
 spec fn step_under(bed: Int, left: [Size], right: [Size]) -> Int {
   right.count(other => other >= bed) - left.count(other => other >= bed)
@@ -87,6 +91,8 @@ spec fn is_nearest(rows: Int, offset: Int, total: Int) -> Bool {
 // A bed covers both sides with one row, and also fills the side that dropped: the left, if the
 // block went backward.
 fn sides(beds: [Bed]) -> (List<Size>, List<Size>) {
+  claim is_youngest_first(result.0) and is_youngest_first(result.1)
+
   // The step at the foot of each bed shows its own movement and all younger beds'...
   claim every i in 0..beds.size {
     is_nearest(
