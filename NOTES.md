@@ -8,24 +8,21 @@ None.
 2. Skipping quiet time never misses or shifts a slip. The result is what stepping through every
    millisecond would give, for the towers and pens too.
 3. Each slip has one entry in the catalog, in order, with its own time, crank position and first
-   block. Each block's final offset is the exact sum of its movements in the catalog, as printed,
-   with `--whole-mm` or without.
-4. The crank goes exactly as far as the script says, however slowly it turns.
-5. Nothing shakes unless its own block has slipped, and no slip elsewhere is blamed for a tower's
+   block. Each of a trench's slips is in exactly one line of its log.
+4. What's printed adds up. A block's final offset is exactly the sum of its movements in the catalog,
+   even in whole millimetres, and is exactly the last total in its trench's log.
+5. The crank goes exactly as far as the script says, however slowly it turns.
+6. Nothing shakes unless its own block has slipped, and no slip elsewhere is blamed for a tower's
    fall. Everything comes to rest after the crank stops.
-6. A script is run as written, or refused with the line at fault. No number is silently changed.
-7. A run is stopped only for a reason that stepping through every millisecond would also meet, and the
-   message gives that reason and the right line.
-8. Each of a trench's slips is in exactly one line of its log, and the last total is exactly the
-   block's final offset.
+7. A script is run as written, or refused with the line at fault. No number is silently changed.
+8. A run is stopped only for a reason that stepping through every millisecond would also meet, and the
+   message gives that reason and the line of the right `crank`.
 9. The ground's height and every figure in a log are exact, however long the script.
-10. `sediment`, `erode`, `bed` and `sees` never change the traces, the catalog or the layers, and are
-    never blamed for a stopped run. A script without `sediment` prints no log unless it's asked for.
-11. No figure in whole millimetres is as much as 1 mm from the true one.
-12. `--whole-mm` changes only how the catalog's movements and final offsets are printed, and the line
-    that gives their unit. It never changes what happened, another part, a message or an exit code.
-13. Every step in a trench wall is within half a row of the truth, and never the wrong way.
-14. Each slip keeps one texture. Two slips that touch in the layers never share one, unless the picture
+10. How a run is shown never changes what happened. `sediment`, `erode`, `bed` and `sees` only affect
+    the logs, and `--whole-mm` only the catalog's movements, its final offsets and their unit.
+11. Rounding never misleads. No figure in whole millimetres is as much as 1 mm from the true one, and
+    every step in a trench wall is within half a row of the truth, and never the wrong way.
+12. Each slip keeps one texture. Two slips that touch in the layers never share one, unless the picture
     says so, and it only says so if they do.
 
 ## Other rules
@@ -34,26 +31,19 @@ None.
 - The drum waits while nothing moves.
 - Towers don't push back on their blocks.
 - After the script ends, the crank stays put until everything is at rest, so the last slip is whole.
-- A script with no `crank` or `wait` takes no time.
 - A year is 365 days. A stroke that's given by its speed has its time rounded up to a millisecond.
 - An amount that's finer than 1 µm, 1 ms, 1 g, 1 µN, 1 N/m or 1% is refused, and not rounded.
 - If several blocks break loose in the same millisecond, the slip is "from" the lowest numbered.
 - A slip doesn't list a block that ended where it began.
-- In whole millimetres, an offset goes to the nearest, and a half to the higher number. A movement is
-  the block's rounded offset after the slip, less its rounded offset before. It's listed even if
-  that's `0`.
-- The catalog's figures end in every 15th column, with `--whole-mm` or without. A block number from
-  1000 up pushes the rest of its line along. So does a figure of over 8 characters, as 10000.000 is
-  and 10000 isn't.
+- The catalog's figures end in every 15th column. A block number from 1000 up pushes the rest of its
+  line along. So does a figure of over 8 characters, as 10000.000 is and 10000 isn't.
 - A script's lines may end with LF, CR LF or a lone CR.
 - A later setting replaces an earlier one. The last block's `link` has nothing to pull.
 - A tower's name is one word, and no two towers share one.
-- A sway of under 0.1 mm stops dead once its block is stuck. A seismograph has a period of 0.2 s and
-  7% damping.
+- A seismograph has a period of 0.2 s and 7% damping.
 - Shaking has no limit. A crank that keeps a block sliding makes one long slip, however much paper
   that takes.
-- A fallen tower's pen is lifted until it's rebuilt. Its fall is listed under the latest slip in
-  which its own block had slid, and its widest sway is counted only up to the fall.
+- A fallen tower's pen is lifted until it's rebuilt. Its widest sway is counted only up to the fall.
 - If two reasons to stop come in the same millisecond, either may be given.
 - In the layers, a backward slip wears away what earlier ones laid, and a movement of less than a row
   may not show. If some block has more than 12 slips, they're all grouped into at most 8 layers. A
@@ -62,7 +52,3 @@ None.
 - Grouped layers, and those of 8 slips or fewer, take the textures in order.
 - A row of over 64 blocks is drawn in panels. Slips that only meet between two panels get different
   textures if they can, but the picture doesn't say so if they can't, since no cells share an edge.
-- A log numbers its slips as the catalog does, so "slips 4 to 9" may span some that left its block
-  alone.
-- `sediment 0mm/y` is enough to have the log printed, and `erode` alone isn't.
-- The ground may stand at exactly 1000 km, but no fraction of a micrometre higher.
