@@ -68,7 +68,7 @@ fn actions(edit rng: random.Rng, slack: Int) -> List<Action> {
 
     if rng.below(4) > 0 { crank += rng.below(5 * slack) - 2 * slack }
     crank = crank.clamp(-units.track_length, units.track_length)
-    drawn.push(:turn(crank, amount(edit rng, 1, 20 * second)))
+    drawn.push(:leg(crank, amount(edit rng, 1, 20 * second)))
   }
 
   for _ in 0..rng.below(5) {

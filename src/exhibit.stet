@@ -6,11 +6,12 @@ import ./ground { Micrometres, Rate }
 import ./tower { Design }
 import ./units { Position, Ticks, metre, millimetre, second }
 
-pub type StrokeTicks = Ticks where it > 0
+pub type LegTicks = Ticks where it > 0
 
-// A wait is a turn to where the crank already is. Only a turn takes any time.
+// A `crank` line and a `wait` line each give a leg, and a wait's ends where the crank already is.
+// Only a leg takes any time.
 pub type Action =
-  | turn(to: Position, duration: StrokeTicks)
+  | leg(to: Position, duration: LegTicks)
   | rebuild
   | sediment(Rate)
   | erode(depth: Micrometres)

@@ -22,7 +22,7 @@ pub data Ground { height: Grains = 0, rate: Rate = 0 }
 // Returns none if the action would take the ground too high.
 pub fn Ground.after(self, action: Action) -> Ground? {
   match action {
-    :turn(_, duration) => @raised_for(duration)
+    :leg(_, duration) => @raised_for(duration)
     :rebuild => self
     :sediment(rate) => Ground { ..self, rate }
     :erode(depth) => Ground {
@@ -79,7 +79,7 @@ fn stages_of(actions: [Action]) -> List<Stage> {
     invariant are_stages(stages, actions, i) and stage == stages[i]
 
     stage.ground = stage.ground.after(action) else panic("such a script is refused")
-    if action is :turn(_, duration) { stage.tick += duration }
+    if action is :leg(_, duration) { stage.tick += duration }
     stages.push(stage)
   }
 
@@ -129,7 +129,7 @@ pub spec fn height_after(actions: [Action], count: Int) -> Int {
   if count <= 0 or count > actions.size { return 0 }
   before = height_after(actions, count - 1)
   match actions[count - 1] {
-    :turn(_, duration) => before + rate_after(actions, count - 1) * duration
+    :leg(_, duration) => before + rate_after(actions, count - 1) * duration
     :erode(depth) => max(before - depth * year, 0)
     :rebuild | :sediment(_) => before
   }

@@ -3,7 +3,7 @@ import ./units { max_ticks }
 test "no fraction of a micrometre is lost between waits" {
   var ground = Ground { rate: 1 }
   for _ in 0..365 {
-    ground = ground.after(:turn(0, units.day)) else panic("it's low")
+    ground = ground.after(:leg(0, units.day)) else panic("it's low")
   }
 
   expect ground.height == grains_per_micrometre
@@ -17,9 +17,9 @@ test "erosion stops at 0, and the sediment goes on" {
 
 test "the ground may reach its limit, and not a grain more" {
   ground = Ground { height: max_grains - 6, rate: 2 }
-  expect ground.after(:turn(0, 3))?.height == max_grains
-  expect Ground { ..ground, height: max_grains - 5 }.after(:turn(0, 3)) is none
-  expect Ground { rate: max_grains }.after(:turn(0, max_ticks)) is none
+  expect ground.after(:leg(0, 3))?.height == max_grains
+  expect Ground { ..ground, height: max_grains - 5 }.after(:leg(0, 3)) is none
+  expect Ground { rate: max_grains }.after(:leg(0, max_ticks)) is none
 }
 
 const millimetre_a_tick = 1000 * year
@@ -27,23 +27,23 @@ const millimetre_a_tick = 1000 * year
 test "erosion brings the levels above it down, and leaves those below" {
   actions: List<Action> = [
     :sediment(millimetre_a_tick),
-    :turn(0, 10),
+    :leg(0, 10),
     :erode(4500),
-    :turn(0, 2),
+    :leg(0, 2),
     :sediment(0),
-    :turn(0, 8),
+    :leg(0, 8),
   ]
   expect strata(actions, [0, 5, 6, 10, 11, 12, 20])
     == Strata { end: 20, surface: 7500, levels: [0, 5000, 5500, 5500, 6500, 7500, 7500] }
 }
 
 test "erosion after the last tick still counts" {
-  expect strata([:sediment(millimetre_a_tick), :turn(0, 3), :erode(1)], [2, 3])
+  expect strata([:sediment(millimetre_a_tick), :leg(0, 3), :erode(1)], [2, 3])
     == Strata { end: 3, surface: 2999, levels: [2000, 2999] }
 }
 
 test "a level is rounded down, however long the script" {
-  expect strata([:sediment(10_000), :turn(0, max_ticks)], [max_ticks - 1])
+  expect strata([:sediment(10_000), :leg(0, max_ticks)], [max_ticks - 1])
     == Strata { end: max_ticks, surface: max_height, levels: [max_height - 1] }
 }
 
@@ -57,7 +57,7 @@ test "levels agree with noting the height in every tick" (steps: List<Step>) {
   for step in steps {
     match step {
       :wait(ticks) => {
-        actions.push(:turn(0, ticks + 1))
+        actions.push(:leg(0, ticks + 1))
         for _ in 0..=ticks {
           height += rate
           lowest.push(height)

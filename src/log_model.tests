@@ -11,7 +11,7 @@ fn levels(exhibit: Exhibit) -> List<Int> {
   var lowest: List<Int> = [0], height = i128(0), rate = i128(0)
   for action in exhibit.actions {
     match action {
-      :turn(_, duration) => for _ in 0..duration {
+      :leg(_, duration) => for _ in 0..duration {
         height += rate
         lowest.push(Int(height / year))
       }

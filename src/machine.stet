@@ -2,9 +2,9 @@
 // the quiet between slips in one calculation. Its claims compare it with stepping.stet, which skips
 // nothing.
 import ./catalog { Catalog, Onset, Slip, end_of, is_in_order, total_moved }
-import ./crank { Crank, Stroke, position_at }
+import ./crank { Crank, Leg, position_at }
 import ./drum { Paper }
-import ./exhibit { Exhibit, StrokeTicks }
+import ./exhibit { Exhibit, LegTicks }
 import ./row { Row, all_hold }
 import ./shaking { Fall, Shaking }
 import ./stepping {
@@ -49,7 +49,7 @@ pub fn run(exhibit: Exhibit, capacity: Size = max_slips) -> Outcome fails Stop {
       and every slip in result.slips { is_true_entry(exhibit, slip) }
   }
 
-  // The crank ends where the script's last stroke does, and no sooner.
+  // The crank ends where the script's last leg does, and no sooner.
   spec script_end = time_after(exhibit.actions, exhibit.actions.size)
   claim if succeeds {
     result.crank == place_after(exhibit.actions, exhibit.actions.size)
@@ -122,13 +122,13 @@ pub fn run(exhibit: Exhibit, capacity: Size = max_slips) -> Outcome fails Stop {
     invariant machine.begun == i and machine.now == time_after(exhibit.actions, i)
     invariant machine.crank == place_after(exhibit.actions, i) and machine.knows_stroke()
 
-    proof stepping.each_turn_is_scripted(exhibit, i)
+    proof stepping.each_leg_is_scripted(exhibit, i)
     proof stepping.time_runs_forward(exhibit.actions, i + 1)
     machine.begun = proof_only(i + 1)
     match action {
-      :turn(to, duration) => {
+      :leg(to, duration) => {
         if to != machine.crank { machine.stroke = i }
-        machine.turn(to, duration)
+        machine.run_leg(to, duration)
       }
       :rebuild => machine.shaking.rebuild(machine.row.blocks)
       :sediment(_) | :erode(_) => {}  // Only a trench's log depends on the ground.
@@ -267,9 +267,9 @@ fn Machine.is_quiet(self) -> Bool { @slip is none and @row.is_asleep(@crank) }
 
 fn Machine.stop(self, reason: Reason) -> Stop { Stop { reason, tick: @now, stroke: @stroke } }
 
-fn Machine.turn(edit self, to: Position, duration: StrokeTicks) {
+fn Machine.run_leg(edit self, to: Position, duration: LegTicks) {
   proved require @is_cataloged() and @is_in_step()
-  proved require is_scripted(@exhibit, Stroke { from: @crank, to, duration }, @now)
+  proved require is_scripted(@exhibit, Leg { from: @crank, to, duration }, @now)
   claim @is_same_action(old self)
   claim if succeeds { @is_in_step() }
   claim if fails Stop(stop) {
@@ -286,7 +286,7 @@ fn Machine.turn(edit self, to: Position, duration: StrokeTicks) {
   // However much is skipped, the crank and the clock end up where the script says.
   claim if succeeds { @crank == to and @now == old @now + duration }
 
-  var crank = Crank.new(Stroke { from: @crank, to, duration })
+  var crank = Crank.new(Leg { from: @crank, to, duration })
   while crank.ticks_left() > 0 {
     // The clock keeps step with the crank, whether a tick is run or skipped.
     invariant @crank == crank.position() and @now == old @now + crank.elapsed
@@ -301,20 +301,20 @@ fn Machine.turn(edit self, to: Position, duration: StrokeTicks) {
   }
 }
 
-// Jumps to the last tick before a block breaks loose, or else to the end of the stroke.
+// Jumps to the last tick before a block breaks loose, or else to the end of the leg.
 fn Machine.skip_quiet(edit self, edit crank: Crank) {
   proved require @is_quiet() and @crank == crank.position()
-  proved require @is_in_step() and is_scripted(@exhibit, crank.stroke, @now - crank.elapsed)
+  proved require @is_in_step() and is_scripted(@exhibit, crank.leg, @now - crank.elapsed)
   claim @is_in_step() and @is_same_action(old self)
 
   // Every block holds in every tick that's skipped, so stepping through them would have changed
   // nothing in the row, and begun no slip.
   claim every tick in old crank.elapsed..=crank.elapsed {
-    all_hold(@row.blocks, position_at(crank.stroke, tick))
+    all_hold(@row.blocks, position_at(crank.leg, tick))
   }
 
   claim @row == old @row and @catalog == old @catalog and @slip is none
-  claim crank.stroke == old crank.stroke and @crank == crank.position()
+  claim crank.leg == old crank.leg and @crank == crank.position()
   claim @now - old @now == crank.elapsed - old crank.elapsed >= 0
 
   ticks = crank.ticks_inside(@row.calm)

@@ -10,7 +10,7 @@ import ./units { metre, millimetre, second, year }
 fn between(edit rng: random.Rng, low: Int, high: Int) -> Int { low + rng.below(high - low + 1) }
 
 // Stiff springs and weak grips, so that a few seconds hold many slips. Some springs and links are
-// missing, and the strokes go both ways, wait, and end in the middle of a slip.
+// missing, and the legs go both ways, wait, and end in the middle of a slip.
 fn random_exhibit(seed: u32) -> Exhibit {
   var rng = random.new(seed), blocks = List<Settings>(), actions = List<Action>(), crank = 0
   for _ in 0..between(edit rng, 1, 7) {
@@ -26,7 +26,7 @@ fn random_exhibit(seed: u32) -> Exhibit {
   for _ in 0..between(edit rng, 1, 4) {
     if rng.below(4) > 0 { crank += between(edit rng, -4 * millimetre, 8 * millimetre) }
     longest = if rng.below(4) == 0 { 20 } else { 3 * second }
-    actions.push(:turn(crank, between(edit rng, 1, longest)))
+    actions.push(:leg(crank, between(edit rng, 1, longest)))
     if rng.below(3) == 0 { actions.push(:rebuild) }
   }
 
@@ -83,10 +83,10 @@ test "a run is wrecked where stepping through every tick would be" {
       Settings { ..light, sliding: 88 },
     ],
     actions: [
-      :turn(2_596_677_054, 8),
-      :turn(5_567_228_568, 70),
-      :turn(5_457_550_818, 49),
-      :turn(4_936_640_996, 1),
+      :leg(2_596_677_054, 8),
+      :leg(5_567_228_568, 70),
+      :leg(5_457_550_818, 49),
+      :leg(4_936_640_996, 1),
     ],
   }
 
@@ -132,7 +132,7 @@ test "those exhibits reach the ends of the ranges, with slips to compare" {
 test "a tall, lightly damped tower is still swaying when the next slip begins" {
   limit = each(metre, 100 * millimetre)
   mast = Design { name: "Mast", block: 0, period: 5 * second, damping: 1, limit }
-  actions: List<Action> = [:turn(240 * millimetre, 60 * second), :rebuild, :turn(0, 60 * second)]
+  actions: List<Action> = [:leg(240 * millimetre, 60 * second), :rebuild, :leg(0, 60 * second)]
   exhibit = Exhibit { blocks: [Settings {}], towers: [mast], pens: [0], actions }
   outcome = run(exhibit)
   expect outcome == model.run(exhibit)
@@ -150,24 +150,24 @@ type Jerk = Int where -3 * millimetre <= it <= 3 * millimetre
 const lone = Settings { spring: 100, grip: 4 * newton, sliding: 75 }
 
 test "a crank that stops at the very limit of a grip leaves the block stuck" {
-  held = run(Exhibit { blocks: [lone], actions: [:turn(40_000, year), :turn(40_000, year)] })
+  held = run(Exhibit { blocks: [lone], actions: [:leg(40_000, year), :leg(40_000, year)] })
   expect held == Outcome { slips: [], offsets: [0], crank: 40_000, ticks: 2 * year }
 }
 
-test "a script with no stroke takes no time" {
+test "a script with no crank or wait takes no time" {
   actions = each(List<Action>(), [:rebuild])
   expect run(Exhibit { blocks: [lone], actions })
     == Outcome { slips: [], offsets: [0], crank: 0, ticks: 0 }
 }
 
 test "a slip that begins in the script's last tick is finished and cataloged" {
-  outcome = run(Exhibit { blocks: [lone], actions: [:turn(40_001, year)] })
+  outcome = run(Exhibit { blocks: [lone], actions: [:leg(40_001, year)] })
   expect outcome.slips.map(slip => slip.onset) == [Onset { tick: year, crank: 40_001, block: 0 }]
   expect outcome.offsets == [20_002]
 }
 
 test "a slip too many in a stroke's last tick is blamed on that stroke, and not the next" {
-  actions: List<Action> = [:turn(-40_000, year), :rebuild, :turn(-40_001, year), :turn(0, 1)]
+  actions: List<Action> = [:leg(-40_000, year), :rebuild, :leg(-40_001, year), :leg(0, 1)]
   stop = Stop { reason: :catalog_full(0, -40_001), tick: 2 * year, stroke: 2 }
   expect run(Exhibit { blocks: [lone], actions }, 0) fails Stop(found) and found == stop
   expect stop.reason.message() == "the catalog is full at 0 slips, with the crank at -40.001 mm"
@@ -175,7 +175,7 @@ test "a slip too many in a stroke's last tick is blamed on that stroke, and not 
 
 // The crank doesn't move during so slow a slip, so each is the same, and comes on an exact tick.
 test "slips over a million years come exactly on time" {
-  outcome = run(Exhibit { blocks: [lone], actions: [:turn(metre, 1_000_000 * year)] })
+  outcome = run(Exhibit { blocks: [lone], actions: [:leg(metre, 1_000_000 * year)] })
   expect outcome.slips.size == 48
   for i, slip in outcome.slips { expect slip.onset.tick == (40_001 + i * 20_002) * year }
 }
@@ -183,7 +183,7 @@ test "slips over a million years come exactly on time" {
 test "the liveliest blocks come to rest" {
   lively = Settings { mass: 100, spring: 10_000, link: 10_000, grip: newton / 2, sliding: 10 }
   blocks = [lively, Settings { ..lively, spring: 0 }, lively, Settings { ..lively, mass: 10_000 }]
-  exhibit = Exhibit { blocks, actions: [:turn(each(51, 300, 2000), 1)] }
+  exhibit = Exhibit { blocks, actions: [:leg(each(51, 300, 2000), 1)] }
   expect run(exhibit) == model.run(exhibit)
 }
 
@@ -214,8 +214,7 @@ test "a slip fells the tower that's in tune with it, and only shakes those on it
     Design { name: "Far", block: 1, period: 400, limit: min_limit },
   ]
   blocks = [lone, Settings { grip: 100 * newton }].map(block => Settings { ..block, link: 0 })
-  outcome =
-    run(Exhibit { blocks, towers: copy towers[..], actions: [:turn(50 * millimetre, year)] })
+  outcome = run(Exhibit { blocks, towers: copy towers[..], actions: [:leg(50 * millimetre, year)] })
   expect outcome.towers.map(tower => tower.is_standing) == [false, true, true]
   expect outcome.towers[1].widest_sway > 0 and outcome.towers[2].widest_sway == 0
 }
@@ -238,7 +237,7 @@ fn busy_exhibit(seed: u32) -> Exhibit {
   })
 
   for i in 1..=8 {
-    actions.extend([:turn(i * 25 * millimetre, second), :rebuild])
+    actions.extend([:leg(i * 25 * millimetre, second), :rebuild])
   }
 
   Exhibit { blocks, towers, actions }
@@ -261,7 +260,7 @@ test "the busy exhibits have falls that come after a later slip has begun" {
 
 test "the drum stands still through the quiet, however long that is" {
   papers = [1000 * second, 1000 * year].map(quiet => {
-    actions: List<Action> = [:turn(40_000, year), :turn(40_001, 1), :turn(40_001, quiet)]
+    actions: List<Action> = [:leg(40_000, year), :leg(40_001, 1), :leg(40_001, quiet)]
     run(Exhibit { blocks: [lone], pens: [0], actions }).paper
   })
 

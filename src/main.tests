@@ -459,7 +459,7 @@ test "the ground and the crew never change the traces, the catalog or the layers
   bare = Exhibit {
     ..exhibit,
     trenches: exhibit.trenches.map(site => Trench { block: site.block }),
-    actions: exhibit.actions.filter(action => action is :turn(_, _) | :rebuild),
+    actions: exhibit.actions.filter(action => action is :leg(_, _) | :rebuild),
   }
 
   parts: List<Part> = [:traces, :catalog, :layers]

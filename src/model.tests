@@ -186,7 +186,7 @@ pub fn run(exhibit: Exhibit, capacity: Size = 1_000_000) -> Outcome {
     match action {
       :rebuild => model.rebuild()
       :sediment(_) | :erode(_) => {}
-      :turn(to, duration) => {
+      :leg(to, duration) => {
         from = model.crank
         if to != from { model.stroke = i }
         for tick in 1..=duration {

@@ -90,7 +90,7 @@ fn Draft.read(edit self, word: Str, edit line: Line) {
     :crank => @read_crank(edit line)
     :wait => {
       duration = line.amount("the wait", :time, 1, max_ticks)
-      @add_turn(line, 0, duration)
+      @add_leg(line, 0, duration)
     }
     :sediment => {
       speed = line.speed(0, max_height)
@@ -205,7 +205,7 @@ fn Draft.read_crank(edit self, edit line: Line) {
     other => fail line.unexpected("over or at", other)
   }
 
-  @add_turn(line, distance, duration)
+  @add_leg(line, distance, duration)
 }
 
 // Rounds up to a whole tick, so that the crank is never faster than the script says.
@@ -214,28 +214,28 @@ fn read_time_at_speed(edit line: Line, distance: Int) -> Int {
   distance.mul_div(speed.period, speed.length, :up) else fail line.too_long()
 }
 
-fn Draft.add_turn(edit self, line: Line, distance: Int, duration: Int) {
-  // The stroke goes that far from where the last one ended, and only the limits refuse it.
+fn Draft.add_leg(edit self, line: Line, distance: Int, duration: Int) {
+  // The leg goes that far from where the last one ended, and only the limits refuse it.
   claim fails
     == ((old @crank + distance).abs() > track_length
       or old @ticks + duration > max_ticks
       or old @ground.height + old @ground.rate * duration > max_height * year)
   claim if succeeds {
     @crank == old @crank + distance
-      and @exhibit.actions == old @exhibit.actions + [:turn(@crank, duration)]
+      and @exhibit.actions == old @exhibit.actions + [:leg(@crank, duration)]
   }
 
   to = Position.of(@crank + distance)
     else fail line.mistake("the crank would leave the track, which runs 1000km each way")
   if duration > max_ticks - @ticks { fail line.too_long() }
-  @add_action(line, :turn(to, duration))
+  @add_action(line, :leg(to, duration))
 }
 
 fn Draft.add_action(edit self, line: Line, action: Action) {
-  proved require if action is :turn(_, duration) { @ticks + duration <= max_ticks }
+  proved require if action is :leg(_, duration) { @ticks + duration <= max_ticks }
 
   @ground = @ground.after(action) else fail line.mistake("the ground would rise past 1000km")
-  if action is :turn(to, duration) {
+  if action is :leg(to, duration) {
     @crank = to
     @ticks += duration
   }

@@ -36,10 +36,10 @@ test "a script with every command" {
     Trench { block: 2, bed: 0, sees: 1_000_000_000 },
   ]
   expect exhibit.actions == [
-    :turn(200_000, 2 * minute),
-    :turn(200_000, 5 * second),
+    :leg(200_000, 2 * minute),
+    :leg(200_000, 5 * second),
     :rebuild,
-    :turn(146_000, 2 * year),
+    :leg(146_000, 2 * year),
     :sediment(2000),
     :erode(30_000),
   ]
@@ -51,7 +51,7 @@ test "a script saved on Windows reads the same" {
 }
 
 test "a comment ends at a lone carriage return, as the line does in an editor" {
-  expect parse("blocks 1 # one block\rcrank 100mm over 1s\r").actions == [:turn(100_000, second)]
+  expect parse("blocks 1 # one block\rcrank 100mm over 1s\r").actions == [:leg(100_000, second)]
 }
 
 test "with no pens, the middle block gets one" {
@@ -59,8 +59,8 @@ test "with no pens, the middle block gets one" {
 }
 
 test "a speed that doesn't divide the distance rounds the time up" {
-  expect parse("blocks 1\ncrank 1mm at 3mm/s").actions == [:turn(1000, 334)]
-  expect parse("blocks 1\ncrank 1um at 1km/ms").actions == [:turn(1, 1)]
+  expect parse("blocks 1\ncrank 1mm at 3mm/s").actions == [:leg(1000, 334)]
+  expect parse("blocks 1\ncrank 1um at 1km/ms").actions == [:leg(1, 1)]
 }
 
 test "a rate of sediment is exact in any unit of time" (length: ground.Micrometres) {
@@ -188,7 +188,7 @@ fn script_for(exhibit: Exhibit, seed: u32) -> List<Text> {
   lines.push("drum {written(edit rng, exhibit.drum_turn, times)}")
   for action in exhibit.actions {
     match action {
-      :turn(to, duration) => {
+      :leg(to, duration) => {
         time = written(edit rng, duration, times)
         distance = written(edit rng, to - crank, lengths)
         lines.push(if to == crank { "wait {time}" } else { "crank {distance} over {time}" })
@@ -241,7 +241,7 @@ test "a stroke takes the fewest ticks that keep it within its speed" (
   )
   direction = each(-1, 1)
   actions = parse("blocks 1\ncrank {direction * distance}um at {step}um/{symbol}").actions
-  [:turn(to, duration)] = actions[..] else panic("there's one stroke")
+  [:leg(to, duration)] = actions[..] else panic("there's one stroke")
   expect to == direction * distance
   expect (duration - 1) * step < distance * period <= duration * step
 }

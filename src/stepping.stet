@@ -7,7 +7,7 @@ part proofs/stepping
 
 import ./block { Block }
 import ./catalog { Onset, Slip, end_of, is_tidy, moved }
-import ./crank { Stroke, position_at }
+import ./crank { Leg, position_at }
 import ./exhibit { Action, Exhibit }
 import ./row { all_hold, holds, stepped, wrecks, wrecks_by }
 import ./shaking { Fall, Shaking, are_stuck, rung }
@@ -21,16 +21,16 @@ pub spec fn time_after(actions: [Action], count: Int) -> Int {
 
   if count <= 0 or count > actions.size { return 0 }
   time_after(actions, count - 1)
-    + if actions[count - 1] is :turn(_, duration) { duration } else { 0 }
+    + if actions[count - 1] is :leg(_, duration) { duration } else { 0 }
 }
 
 // Where those actions leave the crank.
 pub spec fn place_after(actions: [Action], count: Int) -> Position {
   if count <= 0 or count > actions.size { return 0 }
-  if actions[count - 1] is :turn(to, _) { to } else { place_after(actions, count - 1) }
+  if actions[count - 1] is :leg(to, _) { to } else { place_after(actions, count - 1) }
 }
 
-// Where the script has the crank in a tick. After the last stroke, it stays put.
+// Where the script has the crank in a tick. After the last leg, it stays put.
 pub spec fn crank_at(exhibit: Exhibit, tick: Int) -> Position {
   crank_from(exhibit.actions, 0, tick)
 }
@@ -42,8 +42,8 @@ spec fn crank_from(actions: [Action], count: Int, tick: Int) -> Position {
   from = place_after(actions, count)
   elapsed = tick - time_after(actions, count)
   if count < 0 or count >= actions.size or elapsed <= 0 { return from }
-  if actions[count] is :turn(to, duration) and elapsed <= duration {
-    return position_at(Stroke { from, to, duration }, elapsed)
+  if actions[count] is :leg(to, duration) and elapsed <= duration {
+    return position_at(Leg { from, to, duration }, elapsed)
   }
 
   crank_from(actions, count + 1, tick)
@@ -174,14 +174,14 @@ pub spec fn is_at_rest(exhibit: Exhibit, tick: Int) -> Bool {
 
 // The claims below check the definitions above against what must never happen.
 
-// Each stroke ends where and when the script says, however slow it is.
-pub proof fn strokes_arrive(exhibit: Exhibit, index: Int) {
+// Each leg ends where and when the script says, however slow it is.
+pub proof fn legs_arrive(exhibit: Exhibit, index: Int) {
   require 0 <= index < exhibit.actions.size
-  claim if exhibit.actions[index] is :turn(to, duration) {
+  claim if exhibit.actions[index] is :leg(to, duration) {
     crank_at(exhibit, time_after(exhibit.actions, index) + duration) == to
   }
 
-  each_turn_is_scripted(exhibit, index)
+  each_leg_is_scripted(exhibit, index)
 }
 
 // A stuck block moves only when its load exceeds its grip, and then it always breaks loose.

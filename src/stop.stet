@@ -5,7 +5,7 @@ import ./units { Position }
 
 pub type Reason = wrecked(Wreck) | catalog_full(slips: Size, crank: Position)
 
-// `stroke` is the index of the last action to have begun turning the crank by that tick.
+// `stroke` is the index of the last action to have begun moving the crank by that tick.
 pub data Stop { reason: Reason, tick: Int, stroke: Size }
 
 pub fn Reason.message(self) -> Text {

@@ -269,7 +269,7 @@ fn close_exhibit(seed: u32) -> Exhibit {
   for _ in 0..8 {
     if rng.below(2) == 0 { actions.push(:sediment(rng.below(3 * year))) }
     crank += rng.below(9 * millimetre) - 3 * millimetre
-    actions.push(:turn(crank, 1 + rng.below(2 * second)))
+    actions.push(:leg(crank, 1 + rng.below(2 * second)))
     if rng.below(3) == 0 { actions.push(:erode(1 + rng.below(2 * millimetre))) }
   }
 

@@ -18,19 +18,19 @@ pub proof fn time_runs_forward(actions: [Action], count: Int) {
   if count < actions.size { time_runs_forward(actions, count + 1) }
 }
 
-// Whether the script makes this stroke, beginning after tick `start`.
-pub spec fn is_scripted(exhibit: Exhibit, stroke: Stroke, start: Int) -> Bool {
-  every tick in start + 1..=start + stroke.duration {
-    crank_at(exhibit, tick) == position_at(stroke, tick - start)
+// Whether the script makes this leg, beginning after tick `start`.
+pub spec fn is_scripted(exhibit: Exhibit, leg: Leg, start: Int) -> Bool {
+  every tick in start + 1..=start + leg.duration {
+    crank_at(exhibit, tick) == position_at(leg, tick - start)
   }
 }
 
-pub proof fn each_turn_is_scripted(exhibit: Exhibit, index: Int) {
+pub proof fn each_leg_is_scripted(exhibit: Exhibit, index: Int) {
   require 0 <= index < exhibit.actions.size
-  claim if exhibit.actions[index] is :turn(to, duration) {
+  claim if exhibit.actions[index] is :leg(to, duration) {
     is_scripted(
       exhibit,
-      Stroke { from: place_after(exhibit.actions, index), to, duration },
+      Leg { from: place_after(exhibit.actions, index), to, duration },
       time_after(exhibit.actions, index),
     )
   }
