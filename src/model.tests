@@ -12,16 +12,16 @@ import ./units { Position }
 const unit = 1 << 36
 
 // Its lean and speed are measured from its block, in 2^-20 µm.
-type Weight { period: Int, damping: Int, lean: Int = 0, speed: Int = 0, ground: Int = 0 }
+type Weight { period: Int, damping: Int, lean: Int = 0, speed: Int = 0, block_speed: Int = 0 }
 
-fn Weight.swing(edit self, ground: Int, is_ground_stuck: Bool) {
+fn Weight.swing(edit self, block_speed: Int, is_block_stuck: Bool) {
   frequency = 26_986_075_409 / @period
   spring = i128(frequency * frequency / (1 << 32)) * i128(@lean)
   drag = i128(2 * @damping * frequency / 100) * i128(@speed)
-  @speed += @ground - ground - Int((spring + drag) >> 32)
-  @ground = ground
+  @speed += @block_speed - block_speed - Int((spring + drag) >> 32)
+  @block_speed = block_speed
   @lean += @speed
-  if is_ground_stuck and @sway().abs() < 100 and @speed.abs() < frequency * 100 / (1 << 12) {
+  if is_block_stuck and @sway().abs() < 100 and @speed.abs() < frequency * 100 / (1 << 12) {
     @lean = 0
     @speed = 0
   }
@@ -29,7 +29,7 @@ fn Weight.swing(edit self, ground: Int, is_ground_stuck: Bool) {
 
 fn Weight.sway(self) -> Int { @lean / (1 << 20) }
 
-fn Weight.is_moving(self) -> Bool { @lean != 0 or @speed != 0 or @ground != 0 }
+fn Weight.is_moving(self) -> Bool { @lean != 0 or @speed != 0 or @block_speed != 0 }
 
 type Model {
   exhibit: Exhibit,
@@ -86,7 +86,9 @@ fn Model.slide(edit self, i: Int, load: Int) {
   @moved[i] += step
 }
 
-fn Model.ground(self, i: Int) -> Int { speed(@exhibit.blocks[i], @momenta[i]).floor_div(1 << 16) }
+fn Model.block_speed(self, i: Int) -> Int {
+  speed(@exhibit.blocks[i], @momenta[i]).floor_div(1 << 16)
+}
 
 fn Model.dot(self) -> Int { @paper_ticks * 128 / @exhibit.drum_turn }
 
@@ -104,13 +106,13 @@ fn Model.shake(edit self, is_slipping: Bool) {
   }
 
   for i, block in copy @exhibit.pens {
-    @seismographs[i].swing(@ground(block), @momenta[block] == 0)
+    @seismographs[i].swing(@block_speed(block), @momenta[block] == 0)
     if is_turning { @draw(i, @seismographs[i].sway()) }
   }
 
   for i, design in copy @exhibit.towers {
     if not @towers[i].is_standing { continue }
-    @weights[i].swing(@ground(design.block), @momenta[design.block] == 0)
+    @weights[i].swing(@block_speed(design.block), @momenta[design.block] == 0)
     if is_turning { @draw(@seismographs.size + i, @weights[i].sway()) }
     sway = @weights[i].sway().abs()
     @towers[i].widest_sway = max(@towers[i].widest_sway, sway)
@@ -127,7 +129,12 @@ fn Model.rebuild(edit self) {
   for i, design in @exhibit.towers {
     if @towers[i].is_standing { continue }
     @towers[i].is_standing = true
-    @weights[i] = Weight { ..@weights[i], lean: 0, speed: 0, ground: @ground(design.block) }
+    @weights[i] = Weight {
+      ..@weights[i],
+      lean: 0,
+      speed: 0,
+      block_speed: @block_speed(design.block),
+    }
   }
 }
 

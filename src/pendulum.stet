@@ -48,32 +48,33 @@ pub fn Pendulum.is_still(self) -> Bool { @lean == 0 and @speed == 0 and @block_s
 // How far the weight is ahead of its block, in micrometres.
 pub fn Pendulum.sway(self) -> Int { @lean / (1 << length_bits) }
 
-fn ground_speed(ground: Block) -> Int { ground.speed() >> (speed_bits - length_bits) }
+// A block's speed, in the pendulum's own units.
+fn speed_of(block: Block) -> Int { block.speed() >> (speed_bits - length_bits) }
 
 // Stands it upright, and moving with its block.
-pub fn Pendulum.steady(edit self, ground: Block) {
+pub fn Pendulum.steady(edit self, block: Block) {
   @lean = 0
   @speed = 0
-  @block_speed = ground_speed(ground)
+  @block_speed = speed_of(block)
 }
 
-pub inline fn Pendulum.tick(edit self, ground: Block) {
+pub inline fn Pendulum.tick(edit self, block: Block) {
   // Nothing shakes unless its block slips.
-  claim if (old self).is_still() and ground.is_stuck() { self == old self }
+  claim if (old self).is_still() and block.is_stuck() { self == old self }
 
-  jolt = ground_speed(ground) - @block_speed
+  jolt = speed_of(block) - @block_speed
   pull = i128(@stiffness) * i128(@lean) + i128(@drag) * i128(@speed)
   @block_speed += jolt
   @speed -= Int(pull >> rate_bits) + jolt
   @lean += @speed
 
   is_slight = @lean.abs() < least_swing << length_bits and @speed.abs() < @least_speed
-  if is_slight and ground.is_stuck() { @steady(ground) }
+  if is_slight and block.is_stuck() { @steady(block) }
 }
 
 // Returns it after a tick. Claims use this, as they can't edit, and to them it's none on overflow.
-pub fn Pendulum.ticked(self, ground: Block) -> Pendulum? {
+pub fn Pendulum.ticked(self, block: Block) -> Pendulum? {
   var next = self
-  next.tick(ground)
+  next.tick(block)
   next
 }

@@ -66,13 +66,13 @@ spec fn Shaking.becomes(self, after: Shaking, blocks: [Block], now: Int) -> Bool
 }
 
 spec fn Seismograph.becomes(self, after: Seismograph, blocks: [Block]) -> Bool {
-  ground = blocks.get(@block) else return after == self
-  after.block == @block and @pendulum.ticked(ground) == after.pendulum
+  block = blocks.get(@block) else return after == self
+  after.block == @block and @pendulum.ticked(block) == after.pendulum
 }
 
 spec fn rides(before: Tower, after: Tower, blocks: [Block], slip: Int) -> Bool {
-  ground = blocks.get(before.design.block) else return after == before
-  before.becomes(after, ground, slip)
+  block = blocks.get(before.design.block) else return after == before
+  before.becomes(after, block, slip)
 }
 
 // A fall for each of the first `count` towers that was standing, and now isn't.
@@ -105,7 +105,7 @@ fn Shaking.shake(edit self, blocks: [Block], now: Int) {
 
   // A tower that's at rest stays so while its own block is stuck, whatever the others do.
   claim every i, tower in old @towers {
-    if tower.is_still() and blocks.get(tower.design.block) is some(ground) and ground.is_stuck() {
+    if tower.is_still() and blocks.get(tower.design.block) is some(block) and block.is_stuck() {
       @towers[i] == tower
     }
   }
@@ -160,7 +160,7 @@ pub fn Shaking.rebuild(edit self, blocks: [Block]) {
   claim @seismographs == old @seismographs and @falls == old @falls and @drum == old @drum
   claim @towers.size == old @towers.size and @slip_count == old @slip_count
   claim every i, before in old @towers {
-    blocks.get(before.design.block) is some(ground) and @towers[i] == before.rebuilt(ground)
+    blocks.get(before.design.block) is some(block) and @towers[i] == before.rebuilt(block)
   }
 
   for edit tower in @towers { tower.rebuild(blocks[tower.design.block]) }

@@ -127,14 +127,14 @@ pub spec fn is_last_stroke(actions: [Action], index: Int, tick: Int) -> Bool {
     }
 }
 
-// The number of the latest slip in which a block has slid by that tick, or 0 if there's none.
-pub spec fn last_slip_of(exhibit: Exhibit, block: Int, tick: Int) -> Int {
+// The number of the latest slip in which block i has slid by that tick, or 0 if there's none.
+pub spec fn last_slip_of(exhibit: Exhibit, i: Int, tick: Int) -> Int {
   if tick <= 0 { return 0 }
-  if blocks_at(exhibit, tick).get(block) is some(ground) and not ground.is_stuck() {
+  if blocks_at(exhibit, tick).get(i) is some(block) and not block.is_stuck() {
     return onset_ticks(exhibit, tick).size
   }
 
-  last_slip_of(exhibit, block, tick - 1)
+  last_slip_of(exhibit, i, tick - 1)
 }
 
 // Whether a fall names the slip that last shook its own tower, whatever has slipped elsewhere.
@@ -231,10 +231,10 @@ pub proof fn slips_begin_in_time(exhibit: Exhibit, tick: Int) {
   }
 }
 
-// Whether a block has been stuck in every tick up to `last`.
-pub spec fn has_stayed(exhibit: Exhibit, block: Int, last: Int) -> Bool {
+// Whether block i has been stuck in every tick up to `last`.
+pub spec fn has_stayed(exhibit: Exhibit, i: Int, last: Int) -> Bool {
   every tick in 0..=last {
-    blocks_at(exhibit, tick).get(block) is some(ground) and ground.is_stuck()
+    blocks_at(exhibit, tick).get(i) is some(block) and block.is_stuck()
   }
 }
 

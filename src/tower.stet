@@ -38,30 +38,30 @@ pub fn Tower.is_still(self) -> Bool { not @is_standing or @pendulum.is_still() }
 
 pub fn Tower.sway(self) -> Int { @pendulum.sway() }
 
-// What a tick on this ground makes of a tower. It falls as soon as it sways past its limit, and
+// What a tick on its block makes of a tower. It falls as soon as it sways past its limit, and
 // then stays as it fell.
-pub spec fn Tower.becomes(self, after: Tower, ground: Block, slip: Int) -> Bool {
-  last_slip = if ground.is_stuck() { @last_slip } else { slip }
+pub spec fn Tower.becomes(self, after: Tower, block: Block, slip: Int) -> Bool {
+  last_slip = if block.is_stuck() { @last_slip } else { slip }
   if not @is_standing { return after == Tower { ..self, last_slip } }
   sway = after.pendulum.sway().abs()
   after.design == @design
     and after.last_slip == last_slip
-    and @pendulum.ticked(ground) == after.pendulum
+    and @pendulum.ticked(block) == after.pendulum
     and after.widest_sway == max(@widest_sway, sway)
     and after.is_standing == (sway <= @design.limit)
 }
 
 // `slip` is the number of the latest one to have begun. Returns whether it fell in this tick.
-pub inline fn Tower.tick(edit self, ground: Block, slip: Int) -> Bool {
+pub inline fn Tower.tick(edit self, block: Block, slip: Int) -> Bool {
   // No tower sways or falls unless its block slips.
-  claim if (old self).is_still() and ground.is_stuck() { not result and self == old self }
+  claim if (old self).is_still() and block.is_stuck() { not result and self == old self }
 
-  claim (old self).becomes(self, ground, slip)
+  claim (old self).becomes(self, block, slip)
   claim result == (old @is_standing and not @is_standing)
 
-  if not ground.is_stuck() { @last_slip = slip }
+  if not block.is_stuck() { @last_slip = slip }
   if not @is_standing { return false }
-  @pendulum.tick(ground)
+  @pendulum.tick(block)
   sway = @sway().abs()
   @widest_sway = max(@widest_sway, sway)
   @is_standing = sway <= @design.limit
@@ -69,20 +69,20 @@ pub inline fn Tower.tick(edit self, ground: Block, slip: Int) -> Bool {
 }
 
 // Stands it up again, if it has fallen.
-pub fn Tower.rebuild(edit self, ground: Block) {
+pub fn Tower.rebuild(edit self, block: Block) {
   claim @is_standing and @design == old @design and @widest_sway == old @widest_sway
   claim @last_slip == old @last_slip
   claim if old @is_standing { self == old self } else { @sway() == 0 }
-  claim if not old @is_standing and ground.is_stuck() { @is_still() }
+  claim if not old @is_standing and block.is_stuck() { @is_still() }
 
   if @is_standing { return }
   @is_standing = true
-  @pendulum.steady(ground)
+  @pendulum.steady(block)
 }
 
 // Returns it as `rebuild` leaves it. Claims use this, as they can't edit.
-pub fn Tower.rebuilt(self, ground: Block) -> Tower {
+pub fn Tower.rebuilt(self, block: Block) -> Tower {
   var next = self
-  next.rebuild(ground)
+  next.rebuild(block)
   next
 }
