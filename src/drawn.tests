@@ -93,7 +93,7 @@ pub fn exhibit(seed: u32) -> Exhibit {
     pens: List.filled_by(rng.below(3), _ => Size(rng.below(blocks.size))),
     trenches: List.filled_by(rng.below(3), _ => Trench {
       block: rng.below(blocks.size),
-      bed: amount(edit rng, 0, max_resolution),
+      thinnest_bed: amount(edit rng, 0, max_resolution),
       sees: amount(edit rng, 0, max_resolution),
     }),
     drum_turn: amount(edit rng, drum.min_turn, drum.max_turn),

@@ -22,8 +22,8 @@ pub type Resolution = Int where 0 <= it <= max_resolution
 
 pub data Trench {
   block: Size,
-  bed: Resolution = millimetre,   // the thinnest that the crew can tell
-  sees: Resolution = millimetre,  // the smallest offset that they notice
+  thinnest_bed: Resolution = millimetre,  // that the crew can tell
+  sees: Resolution = millimetre,          // the smallest offset that they notice
 }
 
 pub data Exhibit {

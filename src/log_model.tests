@@ -83,7 +83,8 @@ pub fn log(exhibit: Exhibit, slips: [Slip], trench: Trench) -> List<Text> {
       }
 
       quakes.push(quake)
-      if groups.last() is some(before) and lowest[quake.tick] < lowest[before.tick] + trench.bed {
+      if groups.last() is some(before)
+          and lowest[quake.tick] < lowest[before.tick] + trench.thinnest_bed {
         quake.first = before.first
         quake.offset += before.offset
         _ = groups.pop()

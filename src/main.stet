@@ -11,8 +11,8 @@ import ./listing { Precision }
 import ./machine { Outcome }
 import ./script
 import ./traces
-import ./trench
 import ./trench_log
+import ./wall
 
 type Part = traces | catalog | layers | log
 
@@ -38,9 +38,9 @@ fn print_report(
       :traces => traces.print(exhibit, outcome.paper, print_line)
       :layers => {
         layers.print(outcome.slips, outcome.offsets, print_line)
-        for site in exhibit.trenches {
+        for trench in exhibit.trenches {
           print_line("")
-          trench.print(outcome.slips, site.block, print_line)
+          wall.print(outcome.slips, trench.block, print_line)
         }
       }
       :catalog => listing.print(exhibit, outcome, precision, print_line)

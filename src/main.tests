@@ -458,7 +458,7 @@ test "the ground and the crew never change the traces, the catalog or the layers
   exhibit = drawn.exhibit(seed)
   bare = Exhibit {
     ..exhibit,
-    trenches: exhibit.trenches.map(site => Trench { block: site.block }),
+    trenches: exhibit.trenches.map(trench => Trench { block: trench.block }),
     actions: exhibit.actions.filter(action => action is :leg(_, _) | :rebuild),
   }
 

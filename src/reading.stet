@@ -29,7 +29,9 @@ pub fn read(trench: Trench, slips: [Slip], levels: [Micrometres]) -> Reading {
     result.groups.count(group => group.start <= i < group.end) == 1
   }
 
-  claim every group in result.groups { is_group(group, result.ruptures, trench.bed, trench.sees) }
+  claim every group in result.groups {
+    is_group(group, result.ruptures, trench.thinnest_bed, trench.sees)
+  }
 
   // The last total is all that the catalog has for this block.
   claim if is_listed_once(slips) {
@@ -37,7 +39,7 @@ pub fn read(trench: Trench, slips: [Slip], levels: [Micrometres]) -> Reading {
   }
 
   ruptures = ruptures_at(trench.block, slips, levels)
-  Reading { groups: groups_of(ruptures, trench.bed, trench.sees), ruptures }
+  Reading { groups: groups_of(ruptures, trench.thinnest_bed, trench.sees), ruptures }
 }
 
 pub fn Reading.what_happened(self, script_end: Ticks) -> Figures {
@@ -74,23 +76,23 @@ fn ruptures_at(block: Size, slips: [Slip], levels: [Micrometres]) -> List<Ruptur
   ruptures
 }
 
-fn groups_of(ruptures: [Rupture], bed: Resolution, sees: Resolution) -> List<Group> {
+fn groups_of(ruptures: [Rupture], thinnest_bed: Resolution, sees: Resolution) -> List<Group> {
   claim covers(result, 0, ruptures.size)
   claim every i in 0..ruptures.size { result.count(group => group.start <= i < group.end) == 1 }
-  claim every group in result { is_group(group, ruptures, bed, sees) }
+  claim every group in result { is_group(group, ruptures, thinnest_bed, sees) }
   claim last_total(result) == offset_of(ruptures)
 
   var groups = List<Group>(), end = ruptures.size, total = 0
   for start in reverse 0..ruptures.size {
     invariant start <= end <= ruptures.size and (start > 0 or end == 0)
-    invariant every i in start..end { joins(ruptures, i, bed) }
+    invariant every i in start..end { joins(ruptures, i, thinnest_bed) }
     invariant total == last_total(groups) == offset_of(ruptures[end..])
     invariant covers(groups, end, ruptures.size)
     invariant every i in 0..ruptures.size {
       groups.count(group => group.start <= i < group.end) == Int(i >= end)
     }
 
-    if start > 0 and ruptures[start].level - ruptures[start - 1].level < bed { continue }
+    if start > 0 and ruptures[start].level - ruptures[start - 1].level < thinnest_bed { continue }
     offset = ruptures[start..end].sum(rupture => rupture.distance)
     total += offset
     groups.push(Group { start, end, offset, total, is_event: offset.abs() >= sees })
@@ -146,14 +148,14 @@ spec fn covers(groups: [Group], start: Int, end: Int) -> Bool {
 }
 
 // Whether a rupture joins the group of the one before.
-spec fn joins(ruptures: [Rupture], i: Int, bed: Int) -> Bool {
-  0 < i < ruptures.size and ruptures[i].level < ruptures[i - 1].level + bed
+spec fn joins(ruptures: [Rupture], i: Int, thinnest_bed: Int) -> Bool {
+  0 < i < ruptures.size and ruptures[i].level < ruptures[i - 1].level + thinnest_bed
 }
 
-spec fn is_group(group: Group, ruptures: [Rupture], bed: Int, sees: Int) -> Bool {
+spec fn is_group(group: Group, ruptures: [Rupture], thinnest_bed: Int, sees: Int) -> Bool {
   group.start < group.end <= ruptures.size
-    and not joins(ruptures, group.start, bed)
-    and (every i in group.start + 1..group.end { joins(ruptures, i, bed) })
+    and not joins(ruptures, group.start, thinnest_bed)
+    and (every i in group.start + 1..group.end { joins(ruptures, i, thinnest_bed) })
     and group.offset == offset_of(ruptures[group.start..group.end])
     and group.total == offset_of(ruptures[group.start..])
     and group.is_event == not (-sees < group.offset < sees)

@@ -187,7 +187,7 @@ fn Draft.read_trench(edit self, edit line: Line) {
   var trench = Trench { block: @read_place(edit line) }
   while line.next() is some(word) {
     match word {
-      "bed" => trench.bed = line.amount(word, :length, 0, max_resolution)
+      "bed" => trench.thinnest_bed = line.amount(word, :length, 0, max_resolution)
       "sees" => trench.sees = line.amount(word, :length, 0, max_resolution)
       else => fail line.unexpected("bed or sees", word)
     }

@@ -32,8 +32,8 @@ test "a script with every command" {
   ]
   expect exhibit.pens == [3, 0] and exhibit.drum_turn == 10 * second
   expect exhibit.trenches == [
-    Trench { block: 1, bed: 1000, sees: 1000 },
-    Trench { block: 2, bed: 0, sees: 1_000_000_000 },
+    Trench { block: 1, thinnest_bed: 1000, sees: 1000 },
+    Trench { block: 2, thinnest_bed: 0, sees: 1_000_000_000 },
   ]
   expect exhibit.actions == [
     :leg(200_000, 2 * minute),
@@ -180,7 +180,7 @@ fn script_for(exhibit: Exhibit, seed: u32) -> List<Text> {
 
   for block in exhibit.pens { lines.push("pen on {block + 1}") }
   for trench in exhibit.trenches {
-    bed = written(edit rng, trench.bed, lengths)
+    bed = written(edit rng, trench.thinnest_bed, lengths)
     sees = written(edit rng, trench.sees, lengths)
     lines.push("\ttrench  on {trench.block + 1} bed {bed} sees {sees}")
   }

@@ -30,7 +30,7 @@ pub fn print<E>(exhibit: Exhibit, paper: Paper, print_line: fn(Str) fails E) {
   length = paper.traces.first()?.size else 0
   for start in 0..length by dots_per_turn {
     print_line("")
-    print_line(ruler(paper.slip_dots, start))
+    print_line(slip_marks(paper.slip_dots, start))
     for pen, trace in paper.traces {
       for row, line in strip(trace[start..min(start + dots_per_turn, length)], peaks[pen]) {
         print_line(if row == rows / 2 { "{line} {names[pen]}" } else { line.trim_end() })
@@ -49,7 +49,7 @@ fn peak(trace: [Ink]) -> Int {
 }
 
 // Marks where each slip begins in one turn, and gives its number if there's room.
-fn ruler(slip_dots: [Int], start: Int) -> Text {
+fn slip_marks(slip_dots: [Int], start: Int) -> Text {
   var line = "", width = 0
   var slip = slip_dots.partition_point(dot => dot < start)
   while width < columns {

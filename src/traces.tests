@@ -12,16 +12,16 @@ test "the widest swing reaches the edge, and forward is up" {
   expect trimmed(strip(trace, 50)) == "⡇|⠃|⠰"
 }
 
-test "the ruler marks each slip's column, and numbers those that have room" {
+test "each slip's column is marked, and numbered if there's room" {
   slip_dots = [0, 10, 11, 20, 22, 127, 128, 300]
-  expect ruler(slip_dots, 0) == "┬1───┬2───┬┬5" + "─".repeat(50) + "┬6"
-  expect ruler(slip_dots, 128) == "┬7" + "─".repeat(62)
-  expect ruler(slip_dots, 384) == "─".repeat(64)
+  expect slip_marks(slip_dots, 0) == "┬1───┬2───┬┬5" + "─".repeat(50) + "┬6"
+  expect slip_marks(slip_dots, 128) == "┬7" + "─".repeat(62)
+  expect slip_marks(slip_dots, 384) == "─".repeat(64)
 }
 
-test "a ruler has a mark in just those columns where a slip begins" (dots: List<u8>) {
+test "there's a mark in just those columns where a slip begins" (dots: List<u8>) {
   slip_dots = dots.map(dot => Int(dot)).sorted()
-  cells = ruler(slip_dots, 128).char_list()
+  cells = slip_marks(slip_dots, 128).char_list()
   for column in 0..columns {
     expect (cells[column] == '┬') == slip_dots.any(dot => dot / 2 == 64 + column)
   }

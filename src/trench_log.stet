@@ -31,7 +31,7 @@ pub fn print<E>(exhibit: Exhibit, slips: [Slip], print_line: fn(Str) fails E) {
 fn print_heading<E>(trench: Trench, print_line: fn(Str) fails E) {
   print_line("TRENCH LOG AT BLOCK {trench.block + 1}")
   print_line(
-    "The crew can tell a bed of {thousandths(trench.bed)} mm, "
+    "The crew can tell a bed of {thousandths(trench.thinnest_bed)} mm, "
       + "and sees an offset of {thousandths(trench.sees)} mm."
   )
 }

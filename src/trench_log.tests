@@ -281,7 +281,7 @@ fn close_exhibit(seed: u32) -> Exhibit {
     }),
     trenches: List.filled_by(3, block => Trench {
       block,
-      bed: rng.below(500),
+      thinnest_bed: rng.below(500),
       sees: rng.below(4 * millimetre),
     }),
     actions,
