@@ -2,10 +2,11 @@
 import random
 import ./block { Settings }
 import ./drum
-import ./exhibit { Action, Exhibit, Trench, max_resolution }
+import ./exhibit { Action, Exhibit }
 import ./ground
 import ./pendulum
 import ./tower { Design }
+import ./trench { Trench, max_resolution }
 import ./units { second }
 
 // Often returns one of the ends. Otherwise each order of magnitude is as likely as the next.

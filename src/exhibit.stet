@@ -4,7 +4,8 @@ import ./block { Settings }
 import ./drum { TurnTicks }
 import ./ground { Micrometres, Rate }
 import ./tower { Design }
-import ./units { Position, Ticks, metre, millimetre, second }
+import ./trench { Trench }
+import ./units { Position, Ticks, second }
 
 pub type LegTicks = Ticks where it > 0
 
@@ -15,16 +16,6 @@ pub type Action =
   | rebuild
   | sediment(Rate)
   | erode(depth: Micrometres)
-
-// The finest detail that a crew can make out in a trench.
-pub const max_resolution = 1000 * metre
-pub type Resolution = Int where 0 <= it <= max_resolution
-
-pub data Trench {
-  block: Size,
-  thinnest_bed: Resolution = millimetre,  // that the crew can tell
-  sees: Resolution = millimetre,          // the smallest offset that they notice
-}
 
 pub data Exhibit {
   blocks: List<Settings>,

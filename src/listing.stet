@@ -30,7 +30,7 @@ pub fn print<E>(
     print_line(heading(index + 1, slip))
     match precision {
       :exact => print_movements(slip.movements, thousandths, print_line)
-      :whole_mm => print_movements(ruler.read(slip.movements), mm => "{mm}", print_line)
+      :whole_mm => print_movements(ruler.round(slip.movements), mm => "{mm}", print_line)
     }
 
     // A tower may fall after the slip has ended, while it's still swaying.

@@ -1,8 +1,9 @@
 // A plain version of a trench's log. It notes the ground's height in every tick, and finds each
 // figure by trying values in turn. Of the real code, it only uses what writes a number.
 import ./catalog { Slip }
-import ./exhibit { Exhibit, Trench }
+import ./exhibit { Exhibit }
 import ./quantity { clock, thousandths }
+import ./trench { Trench }
 
 const year = 31_536_000_000
 

@@ -2,10 +2,10 @@
 import random
 import server/scenarios { CommandResult, run_command, start_command }
 import ./drawn
-import ./exhibit { Trench }
 import ./model
 import ./stop { Stop }
 import ./quantity
+import ./trench { Trench }
 
 const lone_block = "blocks 1 spring 100N/m grip 4N sliding 75%\ncrank 70mm at 1mm/y\n"
 

@@ -1,12 +1,12 @@
-// Reads the catalog in whole millimetres, as if off a ruler beside the blocks.
+// Rounds the catalog to whole millimetres, as if it were measured with a ruler beside the blocks.
 //
 // Movements that were each rounded alone wouldn't add up to the final offset. So only offsets are
-// rounded, and a movement is the difference between the readings before and after it.
+// rounded, and a movement is the difference between the rounded ones before and after it.
 import ./catalog { Movement, moved }
 import ./units { millimetre }
 
 // A half goes to the higher number on both sides of zero. If it went away from zero, a movement
-// from -0.5 mm to 0.5 mm would read as 2, which is a whole millimetre out.
+// from -0.5 mm to 0.5 mm would come to 2, which is a whole millimetre out.
 pub fn nearest_mm(offset: Int) -> Int {
   claim is_nearest(result, offset)
 
@@ -16,7 +16,7 @@ pub fn nearest_mm(offset: Int) -> Int {
 spec fn is_nearest(mm: Int, micrometres: Int) -> Bool { -500 < 1000 * mm - micrometres <= 500 }
 
 // `offsets` has exactly where the slips so far have left each block, and `shown` has every movement
-// that `read` has returned. Those add up to each block's offset, to the nearest millimetre.
+// that `round` has returned. Those add up to each block's offset, to the nearest millimetre.
 pub type Ruler { offsets: List<Int>, shown: ProofOnly<List<Movement>> = proof_only([]) }
   claim every block, offset in @offsets { is_nearest(moved(@shown, block), offset) }
 
@@ -28,7 +28,7 @@ pub fn Ruler.new(block_count: Size) -> Ruler {
 }
 
 // Takes the next slip's movements, and returns them in whole millimetres.
-pub fn Ruler.read(edit self, movements: [Movement]) -> List<Movement> {
+pub fn Ruler.round(edit self, movements: [Movement]) -> List<Movement> {
   claim @shown == old @shown + result
   claim @offsets.size == (old @offsets).size and every block, offset in @offsets {
     offset == (old @offsets)[block] + moved(movements, block)

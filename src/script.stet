@@ -1,12 +1,13 @@
 // Reads a script, which sets up an exhibit and then works its crank. README.md gives the language.
 import ./block { Settings }
 import ./drum { max_turn, min_turn }
-import ./exhibit { Action, Exhibit, Trench, max_resolution }
+import ./exhibit { Action, Exhibit }
 import ./ground { Ground, height_after, max_height, rate_after }
 import ./pendulum { max_period, min_period }
 import ./quantity { Measure, UnitSize }
 import ./stepping { place_after, time_after }
 import ./tower { Design, max_limit, min_limit }
+import ./trench { Trench, max_resolution }
 import ./units { Position, Ticks, max_ticks, track_length, year }
 
 // This is only here so that a slip of the finger doesn't use up all of the memory.

@@ -1,11 +1,11 @@
-// Prints each trench's log: what a crew would read in its wall, beside what happened.
+// Prints each trench's log: what a crew would find in its wall, beside what happened.
 import ./catalog { Slip }
-import ./exhibit { Exhibit, Trench }
+import ./exhibit { Exhibit }
 import ./ground { Strata }
 import ./layers { slip_range }
 import ./quantity { clock, thousandths, wide_thousandths }
-import ./reading { Reading }
 import ./recurrence { Figures }
+import ./trench { Findings, Trench }
 
 const label_width = 16
 const column_width = 30
@@ -19,7 +19,7 @@ pub fn print<E>(exhibit: Exhibit, slips: [Slip], print_line: fn(Str) fails E) {
   strata = ground.strata(exhibit.actions, slips.map(slip => slip.onset.tick))
   for i, trench in exhibit.trenches {
     if i > 0 { print_line("") }
-    found = reading.read(trench, slips, strata.levels)
+    found = trench.findings(slips, strata.levels)
     print_heading(trench, print_line)
     print_line("")
     print_groups(found, strata, print_line)
@@ -36,7 +36,7 @@ fn print_heading<E>(trench: Trench, print_line: fn(Str) fails E) {
   )
 }
 
-fn print_groups<E>(found: Reading, strata: Strata, print_line: fn(Str) fails E) {
+fn print_groups<E>(found: Findings, strata: Strata, print_line: fn(Str) fails E) {
   if found.groups.is_empty() { print_line("Nothing slipped here.") }
   var events = 0
   for group in found.groups {

@@ -17,7 +17,7 @@ test "a trench has the slips that list its block, under the catalog's numbers" {
     movements: [Movement { block: 0, distance: 9 }, Movement { block: 1 + i % 2, distance: i - 5 }],
   })
 
-  expect read(Trench { block: 1 }, slips, [4, 5, 6]).ruptures == [
+  expect Trench { block: 1 }.findings(slips, [4, 5, 6]).ruptures == [
     Rupture { slip: 1, tick: 0, level: 4, distance: -5 },
     Rupture { slip: 3, tick: 20, level: 6, distance: -3 },
   ]

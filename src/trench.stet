@@ -1,11 +1,21 @@
-// Reads a trench as a crew would. They can't tell slips apart unless a thick enough bed lies
+// A trench, and what a crew finds in it. They can't tell slips apart unless a thick enough bed lies
 // between them, and they miss an offset that's too small.
 import ./catalog { Movement, Slip, is_tidy, moved, total_moved }
-import ./exhibit { Exhibit, Resolution, Trench }
+import ./exhibit { Exhibit }
 import ./ground { Micrometres }
 import ./machine
 import ./recurrence { Figures }
-import ./units { Ticks }
+import ./units { Ticks, metre, millimetre }
+
+// The finest detail that a crew can make out in a trench.
+pub const max_resolution = 1000 * metre
+pub type Resolution = Int where 0 <= it <= max_resolution
+
+pub data Trench {
+  block: Size,
+  thinnest_bed: Resolution = millimetre,  // that the crew can tell
+  sees: Resolution = millimetre,          // the smallest offset that they notice
+}
 
 // One of a trench's slips. `slip` is its number in the catalog, which counts from 1.
 pub data Rupture { slip: Int, tick: Int, level: Micrometres, distance: Int }
@@ -13,15 +23,15 @@ pub data Rupture { slip: Int, tick: Int, level: Micrometres, distance: Int }
 // The ruptures in `start..end`, which look like one. `total` includes all of the younger groups.
 pub data Group { start: Size, end: Size, offset: Int, total: Int, is_event: Bool }
 
-pub data Reading {
+pub data Findings {
   ruptures: List<Rupture>,  // from the oldest
   groups: List<Group>,      // from the youngest
 }
 
 // `levels` has one for each slip in the catalog.
-pub fn read(trench: Trench, slips: [Slip], levels: [Micrometres]) -> Reading {
+pub fn Trench.findings(self, slips: [Slip], levels: [Micrometres]) -> Findings {
   require levels.size == slips.size
-  claim are_ruptures(result.ruptures, trench.block, slips, levels)
+  claim are_ruptures(result.ruptures, @block, slips, levels)
 
   // Each of the trench's slips is in exactly one group, and the groups follow the rules.
   claim covers(result.groups, 0, result.ruptures.size)
@@ -29,26 +39,22 @@ pub fn read(trench: Trench, slips: [Slip], levels: [Micrometres]) -> Reading {
     result.groups.count(group => group.start <= i < group.end) == 1
   }
 
-  claim every group in result.groups {
-    is_group(group, result.ruptures, trench.thinnest_bed, trench.sees)
-  }
+  claim every group in result.groups { is_group(group, result.ruptures, @thinnest_bed, @sees) }
 
   // The last total is all that the catalog has for this block.
-  claim if is_listed_once(slips) {
-    last_total(result.groups) == total_moved(slips, trench.block)
-  }
+  claim if is_listed_once(slips) { last_total(result.groups) == total_moved(slips, @block) }
 
-  ruptures = ruptures_at(trench.block, slips, levels)
-  Reading { groups: groups_of(ruptures, trench.thinnest_bed, trench.sees), ruptures }
+  ruptures = ruptures_at(@block, slips, levels)
+  Findings { groups: groups_of(ruptures, @thinnest_bed, @sees), ruptures }
 }
 
-pub fn Reading.what_happened(self, script_end: Ticks) -> Figures {
+pub fn Findings.what_happened(self, script_end: Ticks) -> Figures {
   offset = @ruptures.sum(rupture => rupture.distance)
   recurrence.figures(@ruptures.map(rupture => rupture.tick), offset, script_end)
 }
 
 // The crew dates an event by its last slip.
-pub fn Reading.what_shows(self, script_end: Ticks) -> Figures {
+pub fn Findings.what_shows(self, script_end: Ticks) -> Figures {
   events = @groups.filter(group => group.is_event).reversed()
   ticks = events.map(event => @ruptures[event.end - 1].tick)
   recurrence.figures(ticks, events.sum(event => event.offset), script_end)
@@ -102,11 +108,11 @@ fn groups_of(ruptures: [Rupture], thinnest_bed: Resolution, sees: Resolution) ->
   groups
 }
 
-// However the crew reads it, a log's last total is where the run left the block.
+// Whatever the crew can make out, a log's last total is where the run left the block.
 pub proof fn no_offset_is_lost(exhibit: Exhibit, trench: Trench, levels: [Micrometres]) {
   require exhibit.is_placed(), exhibit.trenches.has(trench)
   claim if machine.run(exhibit) returns outcome and levels.size == outcome.slips.size {
-    last_total(read(trench, outcome.slips, levels).groups) == outcome.offsets[trench.block]
+    last_total(trench.findings(outcome.slips, levels).groups) == outcome.offsets[trench.block]
   }
 }
 
