@@ -1,5 +1,5 @@
 // One block: how friction holds it, and how it slides once it has broken loose.
-import ./units { Position, Span, second, track_length }
+import ./units { Position, Span, nowhere, second, track_length, whole_track }
 
 pub const newton = 1_000_000
 
@@ -84,11 +84,7 @@ pub fn Block.holding_span(self, links: Pull) -> Span {
 
   if @spring == 0 {
     holds = -@grip <= links <= @grip
-    return if holds {
-      Span { low: -track_length, high: track_length }
-    } else {
-      Span { low: 1, high: 0 }
-    }
+    return if holds { whole_track } else { nowhere }
   }
 
   Span {

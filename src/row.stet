@@ -1,6 +1,6 @@
 // The row of blocks. Each is tied to the crank's bar by a spring, and to its neighbours by links.
-import ./block { Block, Pull, Settings, Wreck }
-import ./units { Position, Span, track_length }
+import ./block { Block, Settings, Wreck }
+import ./units { Position, Span, nowhere, whole_track }
 
 // The pull of a block's links, forward along the track.
 pub spec fn link_pull(blocks: [Block], i: Int) -> Int {
@@ -11,21 +11,26 @@ pub spec fn link_pull(blocks: [Block], i: Int) -> Int {
   behind + ahead
 }
 
+// The load on a block, from its spring and its links.
+pub spec fn load_on(blocks: [Block], i: Int, crank: Int) -> Int {
+  block = blocks.get(i) else return 0
+  block.spring * (crank - block.offset) + link_pull(blocks, i)
+}
+
 // Whether a block is stuck, with a load that doesn't exceed its grip.
 pub spec fn holds(blocks: [Block], i: Int, crank: Int) -> Bool {
   if i < 0 or i >= blocks.size { return true }
-  load = blocks[i].spring * (crank - blocks[i].offset) + link_pull(blocks, i)
-  blocks[i].is_stuck() and -blocks[i].grip <= load <= blocks[i].grip
+  blocks[i].is_stuck() and -blocks[i].grip <= load_on(blocks, i, crank) <= blocks[i].grip
 }
 
 pub spec fn all_hold(blocks: [Block], crank: Int) -> Bool {
   every i in 0..blocks.size { holds(blocks, i, crank) }
 }
 
-// Block i after a tick under its spring and its links, or none if that wrecks it.
+// Block i after a tick under its load, or none if that wrecks it.
 pub spec fn stepped_block(blocks: [Block], i: Int, crank: Position) -> Block? {
   block = try blocks.get(i)
-  block.ticked(block.spring * (crank - block.offset) + link_pull(blocks, i))
+  block.ticked(load_on(blocks, i, crank))
 }
 
 pub spec fn wrecks(blocks: [Block], crank: Position) -> Bool {
@@ -35,7 +40,7 @@ pub spec fn wrecks(blocks: [Block], crank: Position) -> Bool {
 // How a tick wrecks block i, if it does.
 pub spec fn wreck_of(blocks: [Block], i: Int, crank: Position) -> Wreck? {
   block = try blocks.get(i)
-  block.wreck(block.spring * (crank - block.offset) + link_pull(blocks, i))
+  block.wreck(load_on(blocks, i, crank))
 }
 
 // Whether a tick wrecks some block in that way.
@@ -85,7 +90,8 @@ spec fn are_apart(runs: [Run], block_count: Int) -> Bool {
 const regroup_interval = 64
 
 // A tick only visits the blocks that are awake. The others are asleep, and are known to hold for as
-// long as the crank stays in `calm`.
+// long as the crank stays in `calm`. While that's `nowhere`, nothing is known of any block, so the
+// next tick begins with a survey.
 pub type Row {
   pub readonly blocks: List<Block>,
   awake: List<Run>,
@@ -94,11 +100,6 @@ pub type Row {
 }
   claim are_apart(@awake, @blocks.size)
   claim every i in 0..@blocks.size { covers(@awake, i) or holds_in(@blocks, i, @calm) }
-
-const whole_track = Span { low: -track_length, high: track_length }
-
-// With this for `calm`, nothing is known of any block, so the next tick begins with a survey.
-const nowhere = Span { low: 1, high: 0 }
 
 pub fn Row.new(settings: [Settings]) -> Row {
   claim result.blocks.size == settings.size
@@ -145,6 +146,8 @@ pub fn Row.tick(edit self, crank: Position) -> Bool {
 
   if not @calm.has(crank) { @survey(crank) }
   is_moving = sweep_runs(edit @blocks, @awake, crank) catch e {
+    // A sweep that's cut short may have moved a sleeper's neighbour, and nothing has woken it. The
+    // run is over, but the claims on Row have to hold even after a failure.
     @calm = nowhere
     fail e
   }

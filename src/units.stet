@@ -23,4 +23,7 @@ pub type Ticks = Int where 0 <= it <= max_ticks
 // The crank positions from low to high, inclusive. There are none if low is above high.
 pub data Span { low: Int, high: Int }
 
+pub const whole_track = Span { low: -track_length, high: track_length }
+pub const nowhere = Span { low: 1, high: 0 }
+
 pub fn Span.has(self, position: Int) -> Bool { @low <= position <= @high }
