@@ -29,6 +29,13 @@ pub spec fn all_hold(blocks: [Block], crank: Int) -> Bool {
 
 // Block i after a tick under its load, or none if that wrecks it.
 pub spec fn stepped_block(blocks: [Block], i: Int, crank: Position) -> Block? {
+  // A tick never changes a link. It only leaves a block stuck if that didn't move, and wasn't stuck
+  // and overloaded.
+  claim if result is some(after) { after.link == blocks[i].link }
+  claim if result is some(after) and after.is_stuck() {
+    after.offset == blocks[i].offset and (holds(blocks, i, crank) or not blocks[i].is_stuck())
+  }
+
   block = try blocks.get(i)
   block.ticked(load_on(blocks, i, crank))
 }
@@ -262,10 +269,7 @@ fn sweep_runs(edit blocks: List<Block>, runs: [Run], crank: Position) -> Bool {
   }
 
   claim every i in 0..blocks.size {
-    if succeeds and covers(runs, i) {
-      has_ticked(old blocks, i, crank, blocks[i])
-        and stepped_block(old blocks, i, crank) == blocks[i]
-    }
+    if succeeds and covers(runs, i) { stepped_block(old blocks, i, crank) == blocks[i] }
   }
 
   claim if fails Wreck(wreck) {
@@ -283,10 +287,7 @@ fn sweep_runs(edit blocks: List<Block>, runs: [Run], crank: Position) -> Bool {
     }
 
     invariant every i in 0..blocks.size {
-      if covers(runs[..k], i) {
-        has_ticked(old blocks, i, crank, blocks[i])
-          and stepped_block(old blocks, i, crank) == blocks[i]
-      }
+      if covers(runs[..k], i) { stepped_block(old blocks, i, crank) == blocks[i] }
     }
 
     invariant is_moving
@@ -317,10 +318,6 @@ fn sweep(edit blocks: List<Block>, first: Size, end: Size, crank: Position) -> B
     if holds(old blocks, i, crank) { blocks[i] == (old blocks)[i] }
   }
 
-  claim every i in first..end {
-    if succeeds { has_ticked(old blocks, i, crank, blocks[i]) }
-  }
-
   claim if fails Wreck(wreck) {
     any i in first..end { wreck_of(old blocks, i, crank) == wreck }
   }
@@ -345,12 +342,4 @@ fn sweep(edit blocks: List<Block>, first: Size, end: Size, crank: Position) -> B
   }
 
   is_moving
-}
-
-// What a tick leaves of block i: it's only stuck if it didn't move, and wasn't overloaded.
-spec fn has_ticked(before: [Block], i: Int, crank: Int, after: Block) -> Bool {
-  if i < 0 or i >= before.size { return true }
-  if after.link != before[i].link { return false }
-  if not after.is_stuck() { return true }
-  after.offset == before[i].offset and (holds(before, i, crank) or not before[i].is_stuck())
 }
