@@ -1,4 +1,4 @@
-// One block: how friction holds it, and how it slides once it has broken loose.
+// A block: how friction holds it, how it slides once it has broken loose, and how its link pulls.
 import ./units { Position, Span, nowhere, second, track_length, whole_track }
 
 pub const newton = 1_000_000
@@ -155,4 +155,10 @@ pub fn Block.wreck(self, load: Load) -> Wreck? {
   var next = self
   _ = next.tick(load) catch wreck { return wreck }
   none
+}
+
+// The pull in the link from block i to the next. There's no link beyond either end of the row.
+pub fn tension(blocks: [Block], i: Int) -> Int {
+  if i < 0 or i >= blocks.size - 1 { return 0 }
+  blocks[i].link * (blocks[i + 1].offset - blocks[i].offset)
 }

@@ -5,7 +5,8 @@ import ./catalog { Catalog, Onset, Slip, end_of, is_in_order, total_moved }
 import ./crank { Crank, Leg, position_at }
 import ./drum { Paper }
 import ./exhibit { Exhibit, LegTicks }
-import ./row { Row, all_hold }
+import ./row { Row }
+import ./row_stepping { all_hold }
 import ./shaking { Fall, Shaking }
 import ./stepping {
   blocks_at, crank_at, has_stayed, is_at_rest, is_last_stroke, is_scripted, is_slipping_at,

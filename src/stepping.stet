@@ -9,7 +9,7 @@ import ./block { Block }
 import ./catalog { Onset, Slip, end_of, is_tidy, moved }
 import ./crank { Leg, position_at }
 import ./exhibit { Action, Exhibit }
-import ./row { all_hold, holds, stepped, wrecks, wrecks_by }
+import ./row_stepping { all_hold, holds, stepped, wrecks, wrecks_by }
 import ./shaking { Fall, Shaking, are_stuck, rung }
 import ./stop { Stop }
 import ./tower { Tower }
