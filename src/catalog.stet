@@ -10,6 +10,11 @@ pub data Movement { block: Size, distance: Int }
 // The movements are in the row's order, and leave out blocks that ended where they began.
 pub data Slip { onset: Onset, duration: Int, movements: List<Movement> }
 
+// Names the slips from one number to another, counting from 1.
+pub fn slip_range(first: Int, last: Int) -> Text {
+  if first == last { "slip {first}" } else { "slips {first} to {last}" }
+}
+
 pub spec fn moved(movements: [Movement], block: Int) -> Int {
   movements.sum(movement => if movement.block == block { movement.distance } else { 0 })
 }

@@ -1,8 +1,8 @@
 // Prints the offsets as layers. Each block is a column as tall as its final offset, and each slip
 // is a layer across the blocks that it moved.
-import ./catalog { Slip }
+import ./catalog { Slip, slip_range }
 import ./quantity { thousandths }
-import ./texturing
+import ./texturing { textures }
 import ./units { Position }
 
 const rows = 24
@@ -12,8 +12,6 @@ const widest_column = 8
 
 // Layers are two rows thick or so at this many. Beyond it, each holds several slips.
 const most_layers_in_a_column = 12
-
-pub const textures: List<Text> = ["░", "▓", "·", "▒", "=", "█", "o", "~"]
 
 // A layer is named for its first slip, counting from 1. It gets its texture once all are laid.
 data Layer { first_slip: Int, texture: Size = 0 }
@@ -91,10 +89,6 @@ fn print_key<E>(slip_count: Int, per_layer: Int, print_line: fn(Str) fails E) {
   }
 }
 
-pub fn slip_range(first: Int, last: Int) -> Text {
-  if first == last { "slip {first}" } else { "slips {first} to {last}" }
-}
-
 fn slips_per_layer(slips: [Slip], block_count: Size) -> Int {
   var counts = List.filled(block_count, 0)
   for slip in slips {
@@ -143,7 +137,7 @@ fn add_textures(edit columns: List<Column>, slip_count: Int, per_layer: Int) {
     neighbours[b.index(per_layer)].add(a.index(per_layer))
   })
 
-  chosen = texturing.choose(neighbours, textures.size)
+  chosen = texturing.choose(neighbours)
   for edit column in columns {
     for edit cell in column {
       if edit cell is some(layer) { layer.texture = chosen[layer.index(per_layer)] }

@@ -1,8 +1,7 @@
 // Prints each trench's log: what a crew would find in its wall, beside what happened.
-import ./catalog { Slip }
+import ./catalog { Slip, slip_range }
 import ./exhibit { Exhibit }
 import ./ground { Strata }
-import ./layers { slip_range }
 import ./quantity { clock, thousandths, wide_thousandths }
 import ./recurrence { Figures }
 import ./trench { Findings, Trench }

@@ -1,9 +1,9 @@
 // Prints the wall of a trench that's dug across the fault at one block. Each slip of that block
 // drops the ground on the right, and a bed of sediment then buries the step. So the deeper a bed
 // lies, the further it's offset.
-import ./catalog { Slip }
-import ./layers { slip_range, textures }
+import ./catalog { Slip, slip_range }
 import ./quantity { thousandths }
+import ./texturing { textures }
 
 const wall_width = 44
 const fault_at_surface = 12
