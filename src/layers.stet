@@ -13,12 +13,18 @@ const widest_column = 8
 // Layers are two rows thick or so at this many. Beyond it, each holds several slips.
 const most_layers_in_a_column = 12
 
-// A layer is named for its first slip, counting from 1. It gets its texture once all are laid.
-data Layer { first_slip: Int, texture: Size = 0 }
+// The slips that are drawn as one, by their numbers in the catalog.
+data Layer { first_slip: Int, last_slip: Int }
 
-fn Layer.index(self, per_layer: Int) -> Size { (@first_slip - 1) / per_layer }
+// Each cell has the index of the layer that fills it.
+type Column = [Size?; rows]
 
-type Column = [Layer?; rows]
+data Picture {
+  scale: Scale,
+  layers: List<Layer>,    // from the oldest
+  columns: List<Column>,  // one for each block
+  chosen: List<Size>,     // each layer's index in `textures`
+}
 
 // The offsets at the bottom and the top of the picture.
 data Scale { bottom: Int, top: Int } where bottom < top
@@ -49,73 +55,84 @@ fn Scale.offset_at(self, level: Int) -> Int { @bottom + (@top - @bottom) * level
 
 pub fn print<E>(slips: [Slip], offsets: [Position], print_line: fn(Str) fails E) {
   print_line("LAYERS OF OFFSET")
-  bottom = min(offsets.min() else 0, 0)
-  top = max(offsets.max() else 0, 0)
-  if bottom == top {
+  if offsets.all(offset => offset == 0) {
     print_line("Every block is where it began.")
     return
   }
 
-  per_layer = slips_per_layer(slips, offsets.size)
+  picture = Picture.new(slips, offsets)
   print_line("Each column is a block, and its height is its offset in mm.")
-  if per_layer == 1 {
+  if picture.layers.size == slips.size {
     print_line("Each layer is one slip, and has its number if there's room.")
   } else {
     print_line("Each layer is several slips, and has its first one's number if there's room.")
-    print_key(slips.size, per_layer, print_line)
+    print_key(picture, print_line)
   }
 
-  scale = Scale.covering(bottom, top)
-  columns = paint(slips, per_layer, offsets, scale)
-  if columns.chunks(picture_width).any(panel => has_lookalikes(panel)) {
-    print_line("Some layers that touch have the same texture.")
-  }
-
-  width = (picture_width / columns.size).clamp(1, widest_column)
-  for first in 0..columns.size by picture_width {
+  if picture.has_lookalikes() { print_line("Some layers that touch have the same texture.") }
+  for first_block in 0..picture.columns.size by picture_width {
     print_line("")
-    panel = columns[first..min(first + picture_width, columns.size)]
-    print_panel(panel, first, width, scale, print_line)
+    print_panel(picture, first_block, print_line)
   }
+}
+
+fn print_key<E>(picture: Picture, print_line: fn(Str) fails E) {
+  for i, layer in reverse picture.layers {
+    print_line("   {picture.texture(i).repeat(4)} {slip_range(layer.first_slip, layer.last_slip)}")
+  }
+}
+
+// The textures are chosen last, since any later slip can change which layers touch.
+fn Picture.new(slips: [Slip], offsets: [Position]) -> Picture {
+  scale = Scale.covering(min(offsets.min() else 0, 0), max(offsets.max() else 0, 0))
+  layers = layers_of(slips, offsets.size)
+  columns = paint(slips, layers, offsets, scale)
+  chosen = texturing.choose(neighbours_in(columns, layers.size))
+  Picture { scale, layers, columns, chosen }
+}
+
+fn Picture.texture(self, layer: Size) -> Str { textures[@chosen[layer]] }
+
+// Layers in different panels share no edge on the page, so each panel is looked at alone.
+fn Picture.has_lookalikes(self) -> Bool {
+  var found = false
+  for panel in @columns.chunks(picture_width) {
+    for_each_contact(panel, (a, b) => if @chosen[a] == @chosen[b] { found = true })
+  }
+
+  found
 }
 
 // When layers hold several slips, there are few enough for each to have a texture of its own.
-fn print_key<E>(slip_count: Int, per_layer: Int, print_line: fn(Str) fails E) {
-  for layer in reverse 0..slip_count.ceil_div(per_layer) {
-    first = layer * per_layer
-    print_line(
-      "   {textures[layer].repeat(4)} {slip_range(first + 1, min(first + per_layer, slip_count))}"
-    )
-  }
-}
-
-fn slips_per_layer(slips: [Slip], block_count: Size) -> Int {
+fn layers_of(slips: [Slip], block_count: Size) -> List<Layer> {
   var counts = List.filled(block_count, 0)
   for slip in slips {
     for movement in slip.movements { counts[movement.block] += 1 }
   }
 
-  if counts.all(count => count <= most_layers_in_a_column) {
-    1
-  } else {
-    slips.size.ceil_div(textures.size)
-  }
+  has_room = counts.all(count => count <= most_layers_in_a_column)
+  per_layer = if has_room { 1 } else { slips.size.ceil_div(textures.size) }
+  List.filled_by(slips.size.ceil_div(per_layer), i => Layer {
+    first_slip: i * per_layer + 1,
+    last_slip: min((i + 1) * per_layer, slips.size),
+  })
 }
 
 // Gives each cell to the last layer that carried its block across that height. So a backward slip
 // wears layers away, and a later one can lay new ones in their place.
-fn paint(slips: [Slip], per_layer: Int, offsets: [Position], scale: Scale) -> List<Column> {
+fn paint(slips: [Slip], layers: [Layer], offsets: [Position], scale: Scale) -> List<Column> {
   var columns = List<Column>(), reached = List.filled(offsets.size, 0)
   columns.grow_to(offsets.size, [none; rows])
   start = scale.level(0)
 
-  for index, slip in slips {
-    layer = Layer { first_slip: index - index % per_layer + 1 }
-    for movement in slip.movements {
-      from = scale.level(reached[movement.block])
-      reached[movement.block] += movement.distance
-      to = scale.level(reached[movement.block])
-      columns[movement.block][min(from, to)..max(from, to)].fill(layer)
+  for i, layer in layers {
+    for slip in slips[layer.first_slip - 1..layer.last_slip] {
+      for movement in slip.movements {
+        from = scale.level(reached[movement.block])
+        reached[movement.block] += movement.distance
+        to = scale.level(reached[movement.block])
+        columns[movement.block][min(from, to)..max(from, to)].fill(i)
+      }
     }
   }
 
@@ -125,28 +142,22 @@ fn paint(slips: [Slip], per_layer: Int, offsets: [Position], scale: Scale) -> Li
     column[max(start, end)..].fill(none)
   }
 
-  add_textures(edit columns, slips.size, per_layer)
   columns
 }
 
-// This has to wait for the finished picture, since any later slip can change which layers touch.
-fn add_textures(edit columns: List<Column>, slip_count: Int, per_layer: Int) {
-  var neighbours = List.filled(slip_count.ceil_div(per_layer), Set<Size>())
+// Returns the layers that each one touches.
+fn neighbours_in(columns: [Column], layer_count: Size) -> List<Set<Size>> {
+  var neighbours = List.filled(layer_count, Set<Size>())
   for_each_contact(columns, (a, b) => {
-    neighbours[a.index(per_layer)].add(b.index(per_layer))
-    neighbours[b.index(per_layer)].add(a.index(per_layer))
+    neighbours[a].add(b)
+    neighbours[b].add(a)
   })
 
-  chosen = texturing.choose(neighbours)
-  for edit column in columns {
-    for edit cell in column {
-      if edit cell is some(layer) { layer.texture = chosen[layer.index(per_layer)] }
-    }
-  }
+  neighbours
 }
 
 // Visits each edge that's shared by the cells of two layers.
-fn for_each_contact(columns: [Column], visit: fn(Layer, Layer)) {
+fn for_each_contact(columns: [Column], visit: fn(Size, Size)) {
   for i, column in columns {
     for row, cell in column {
       layer = cell else continue
@@ -156,26 +167,17 @@ fn for_each_contact(columns: [Column], visit: fn(Layer, Layer)) {
   }
 }
 
-fn has_lookalikes(panel: [Column]) -> Bool {
-  var found = false
-  for_each_contact(panel, (a, b) => if a.texture == b.texture { found = true })
-  found
-}
-
-fn print_panel<E>(
-  columns: [Column],
-  first_block: Int,
-  width: Int,
-  scale: Scale,
-  print_line: fn(Str) fails E,
-) {
+fn print_panel<E>(picture: Picture, first_block: Int, print_line: fn(Str) fails E) {
+  columns = picture.columns[first_block..].first_items(picture_width)
+  width = (picture_width / picture.columns.size).clamp(1, widest_column)
+  scale = picture.scale
   margin = max(thousandths(scale.bottom).size, thousandths(scale.top).size)
   for row in reverse 0..rows {
     if row >= scale.level(0) and columns.all(column => column[row] is none) { continue }
     is_labelled = (row + 1) % rows_per_label == 0
     label = if is_labelled { thousandths(scale.offset_at(row + 1)) } else { "" }
     var line = label.pad_start(margin) + if is_labelled { " ┬" } else { " │" }
-    for column in columns { line.add(cell(column, row, width)) }
+    for column in columns { line.add(picture.cell(column, row, width)) }
     print_line(line.trim_end())
   }
 
@@ -184,10 +186,10 @@ fn print_panel<E>(
 }
 
 // A layer's number goes in its top row, if the column is wide enough.
-fn cell(column: Column, row: Int, width: Int) -> Text {
+fn Picture.cell(self, column: Column, row: Int, width: Int) -> Text {
   layer = column[row] else return " ".repeat(width)
-  texture = textures[layer.texture]
-  label = " {layer.first_slip} "
+  texture = @texture(layer)
+  label = " {@layers[layer].first_slip} "
   is_top = row + 1 == rows or column[row + 1] != layer
   if not is_top or label.size >= width { return texture.repeat(width) }
   before = (width - label.size) / 2

@@ -14,73 +14,31 @@ fn slips_of(table: [List<Int>]) -> List<Slip> {
   })
 }
 
-// Each column's slip numbers, from the bottom up.
-fn numbers(columns: [Column]) -> List<Text> {
-  columns.map(
+// Paints the slips, and returns the number of the layer in each column's cells, from the bottom up.
+fn numbers(slips: [Slip], offsets: [Position], scale: Scale) -> List<Text> {
+  layers = layers_of(slips, offsets.size)
+  paint(slips, layers, offsets, scale).map(
     column => column
-      .map(cell => if cell is some(layer) { "{layer.first_slip}" } else { "." })
+      .map(cell => if cell is some(layer) { "{layers[layer].first_slip}" } else { "." })
       .join("")
   )
 }
 
 test "a layer is as thick as its movement" {
-  columns = paint(slips_of([[8, 0], [4, 6], [12, 0]]), 1, [24, 6], Scale { bottom: 0, top: 24 })
-  expect numbers(columns) == ["111111112222333333333333", "222222.................."]
+  expect numbers(slips_of([[8, 0], [4, 6], [12, 0]]), [24, 6], Scale { bottom: 0, top: 24 })
+    == ["111111112222333333333333", "222222.................."]
 }
 
 test "a backward slip wears layers away, or hangs below the start" {
   slips = slips_of([[30, 5], [-25, -13], [11, 0]])
-  columns = paint(slips, 1, [16, -8], Scale { bottom: -8, top: 16 })
-  expect numbers(columns) == ["........1111133333333333", "22222222................"]
+  expect numbers(slips, [16, -8], Scale { bottom: -8, top: 16 })
+    == ["........1111133333333333", "22222222................"]
 }
 
-test "a layer doesn't have the texture of the one under it" {
-  var table: List<List<Int>> = [[12, 0]]
-  table.grow_by(textures.size - 1, [0, 1])
-  table.push([12, 0])
-  column = paint(slips_of(table), 1, [24, 7], Scale { bottom: 0, top: 24 })[0]
-  expect column[11]?.texture != column[12]?.texture
-}
-
-test "nor does it when a backward slip has bared an older one" {
-  var table: List<List<Int>> = [[12, 0], [6, 0], [-6, 0]]
-  table.grow_by(textures.size - 3, [0, 1])
-  table.push([12, 0])
-  column = paint(slips_of(table), 1, [24, 5], Scale { bottom: 0, top: 24 })[0]
-  expect numbers([column]) == ["111111111111999999999999"]
-  expect column[11]?.texture != column[12]?.texture
-}
-
-// A slip lies on one layer in each column. So with fewer columns than textures, one is always free.
-test "layers that touch can be told apart, whichever way the slips went" (seed: u32) {
-  var rng = random.new(seed)
-  block_count = 1 + rng.below(textures.size - 1)
-  table = List.filled_by(1 + rng.below(40), _ => List.filled_by(block_count, _ => {
-    if rng.below(3) == 0 { rng.below(13) - 6 } else { 0 }
-  }))
-
-  slips = slips_of(table)
-  offsets = List.filled_by(block_count, block => Position(table.sum(row => row[block])))
-  per_layer = slips_per_layer(slips, block_count)
-  for column in paint(slips, per_layer, offsets, Scale { bottom: -12, top: 12 }) {
-    for row in 1..rows {
-      if column[row - 1] is some(below) and column[row] is some(above) {
-        expect (below.texture == above.texture) == (below.first_slip == above.first_slip)
-      }
-    }
-  }
-}
-
-fn picture(slips: [Slip], offsets: [Position]) -> List<Text> {
+fn picture_lines(slips: [Slip], offsets: [Position]) -> List<Text> {
   var lines = List<Text>()
   print(slips, offsets, line => lines.push(line))
   lines
-}
-
-// Which slip each cell of that picture belongs to.
-fn painted(slips: [Slip], offsets: [Position]) -> List<Column> {
-  scale = Scale.covering(min(offsets.min() else 0, 0), max(offsets.max() else 0, 0))
-  paint(slips, slips_per_layer(slips, offsets.size), offsets, scale)
 }
 
 // The texture that's printed in each row of each block's column, from the bottom up.
@@ -104,26 +62,24 @@ fn printed_textures(lines: [Text], block_count: Int) -> List<List<Char>> {
   columns
 }
 
-// Returns the pairs of slips that share an edge and are printed with the same texture. It also
-// checks that each slip has just one texture.
+// Returns the pairs of layers that share an edge and are printed with the same texture. It also
+// checks that each layer has just one texture.
 fn lookalikes(slips: [Slip], offsets: [Position]) -> Set<(Int, Int)> {
-  columns = painted(slips, offsets)
-  printed = printed_textures(picture(slips, offsets), offsets.size)
+  columns = Picture.new(slips, offsets).columns
+  printed = printed_textures(picture_lines(slips, offsets), offsets.size)
   var texture_of = Map<Int, Char>(), pairs = Set<(Int, Int)>()
   for block, column in columns {
     for row, cell in column {
       layer = cell else continue
       texture = printed[block][row]
       expect textures.has("{texture}")
-      expect texture_of.get_or_insert(layer.first_slip, texture) == texture
+      expect texture_of.get_or_insert(layer, texture) == texture
 
       // The first block of a panel has nothing on its left.
       for (x, y) in [(block, row - 1), (block - 1, row)] {
         if y < 0 or (x < block and block % 64 == 0) { continue }
-        if columns[x][y] is some(other)
-            and other.first_slip != layer.first_slip
-            and printed[x][y] == texture {
-          pairs.add((other.first_slip, layer.first_slip))
+        if columns[x][y] is some(other) and other != layer and printed[x][y] == texture {
+          pairs.add((other, layer))
         }
       }
     }
@@ -144,7 +100,33 @@ test "slips that lie side by side, or one above the other, don't look like one" 
   )
   outcome = machine.run(script.parse(text))
   expect lookalikes(outcome.slips, outcome.offsets).keys() == []
-  expect not picture(outcome.slips, outcome.offsets).has(warning)
+  expect not picture_lines(outcome.slips, outcome.offsets).has(warning)
+}
+
+// The final offsets that a table of distances leaves.
+fn offsets_of(table: [List<Int>]) -> List<Position> {
+  List.filled_by(table[0].size, block => Position(table.sum(row => row[block])))
+}
+
+// If the textures only went in turn, slips 1 and 9 would have the same one.
+test "slip 9 doesn't look like slip 1 beneath it, even if a backward slip bared that" {
+  var table: List<List<Int>> = [[12, 0]]
+  if each(false, true) { table.extend([[6, 0], [-6, 0]]) }
+  table.grow_to(textures.size, [0, 1])
+  table.push([12, 0])
+  (slips, offsets) = (slips_of(table), offsets_of(table))
+  expect numbers(slips, offsets, Scale { bottom: 0, top: 24 })[0] == "111111111111999999999999"
+  expect lookalikes(slips, offsets).keys() == []
+}
+
+test "a narrow picture has textures enough, whichever way the slips went" (seed: u32) {
+  var rng = random.new(seed)
+  block_count = 1 + rng.below(7)
+  table = List.filled_by(1 + rng.below(40), _ => List.filled_by(block_count, _ => {
+    if rng.below(3) == 0 { rng.below(13) - 6 } else { 0 }
+  }))
+
+  expect lookalikes(slips_of(table), offsets_of(table)).keys() == []
 }
 
 // Each pair of slips has a block to itself, where one lies on the other.
@@ -157,8 +139,8 @@ test "8 slips can all touch each other, but 9 run out, and a line above the pict
     }
   }
 
-  offsets = List.filled_by(table[0].size, block => Position(table.sum(row => row[block])))
-  lines = picture(slips_of(table), offsets)
+  offsets = offsets_of(table)
+  lines = picture_lines(slips_of(table), offsets)
   expect lookalikes(slips_of(table), offsets).size == count - 8
   expect lines[3] == if count == 9 { warning } else { "" }
 }
@@ -180,20 +162,20 @@ fn drawn_slips(seed: u32, patches: Int) -> (List<Slip>, List<Position>) {
 
   // The picture is never empty.
   table[0][0] += 1 + table.sum(row => row[0].abs())
-  (slips_of(table), List.filled_by(block_count, block => Position(table.sum(row => row[block]))))
+  (slips_of(table), offsets_of(table))
 }
 
-// The textures of the other slips that one slip touches.
-fn textures_around(slip: Int, columns: [Column], printed: [List<Char>]) -> Set<Char> {
+// The textures of the other layers that one layer touches.
+fn textures_around(layer: Int, columns: [Column], printed: [List<Char>]) -> Set<Char> {
   var found = Set<Char>()
   for block, column in columns {
     for row, cell in column {
-      if cell?.first_slip != slip { continue }
+      if cell != layer { continue }
       for (x, y) in [(block, row - 1), (block, row + 1), (block - 1, row), (block + 1, row)] {
         if 0 <= x < columns.size
             and 0 <= y < rows
             and columns[x][y] is some(other)
-            and other.first_slip != slip {
+            and other != layer {
           found.add(printed[x][y])
         }
       }
@@ -207,20 +189,21 @@ test "slips that touch only look alike if the textures ran out, and the picture 
   seed: u32,
 ) {
   (slips, offsets) = drawn_slips(seed, each(1, 4, 12))
-  lines = picture(slips, offsets)
+  lines = picture_lines(slips, offsets)
   pairs = lookalikes(slips, offsets)
   expect lines.count(line => line == warning) == Int(not pairs.is_empty())
 
   printed = printed_textures(lines, offsets.size)
+  columns = Picture.new(slips, offsets).columns
   for (a, b) in pairs {
-    expect [a, b].any(slip => textures_around(slip, painted(slips, offsets), printed).size == 8)
+    expect [a, b].any(layer => textures_around(layer, columns, printed).size == 8)
   }
 }
 
 test "the drawn pictures are crowded and not, grouped and not, and in several panels" {
   pictures = List.filled_by(40, seed => {
     (slips, offsets) = drawn_slips(u32(seed), if seed % 2 == 0 { 1 } else { 12 })
-    picture(slips, offsets)
+    picture_lines(slips, offsets)
   })
 
   expect 0 < pictures.count(lines => lines.has(warning)) < 20
@@ -230,22 +213,24 @@ test "the drawn pictures are crowded and not, grouped and not, and in several pa
 
 test "grouped layers, and those of 8 slips or fewer, take the textures in order" (seed: u32) {
   (slips, offsets) = drawn_slips(seed, each(1, 4, 12))
-  per_layer = slips_per_layer(slips, offsets.size)
-  if per_layer == 1 and slips.size > 8 { return }
-  printed = printed_textures(picture(slips, offsets), offsets.size)
-  for block, column in painted(slips, offsets) {
+  picture = Picture.new(slips, offsets)
+  if picture.layers.size == slips.size and slips.size > 8 { return }
+  printed = printed_textures(picture_lines(slips, offsets), offsets.size)
+  for block, column in picture.columns {
     for row, cell in column {
       layer = cell else continue
-      expect "{printed[block][row]}" == textures[(layer.first_slip - 1) / per_layer]
+      expect "{printed[block][row]}" == textures[layer]
     }
   }
 }
 
 test "many slips share a few layers" {
   slips = slips_of(List.filled(24, [1]))
-  expect slips_per_layer(slips[..12], 1) == 1 and slips_per_layer(slips, 1) == 3
-  expect numbers(paint(slips[..9], 3, [9], Scale { bottom: 0, top: 24 }))
-    == ["111444777..............."]
+  expect layers_of(slips[..12], 1).size == 12
+  expect layers_of(slips, 1)
+    == List.filled_by(8, i => Layer { first_slip: 3 * i + 1, last_slip: 3 * i + 3 })
+  expect numbers(slips, [24], Scale { bottom: 0, top: 24 })
+    == ["111444777101010131313161616191919222222"]
 }
 
 test "the key to shared layers has every slip once, with the newest on top" {
@@ -269,12 +254,21 @@ test "the key to shared layers has every slip once, with the newest on top" {
   expect seen == "o█=▒·▓░".char_list()
 }
 
+test "the key has whichever textures were chosen" {
+  var picture = Picture.new(slips_of(List.filled(13, [1000])), [13_000])
+  picture.chosen.reverse()
+  var lines = List<Text>()
+  print_key(picture, line => lines.push(line))
+  expect lines[..2] == ["   ░░░░ slip 13", "   ▓▓▓▓ slips 11 to 12"]
+}
+
 test "a column is solid from the start to its offset, whatever the slips were" (
   distances: List<i8>,
 ) {
   offset = distances.sum(distance => Int(distance))
   scale = Scale { bottom: min(offset, -5), top: max(offset, 5) }
-  column = paint(slips_of(distances.map(distance => [Int(distance)])), 1, [offset], scale)[0]
+  slips = slips_of(distances.map(distance => [Int(distance)]))
+  column = paint(slips, layers_of(slips, 1), [offset], scale)[0]
   expect column.count(cell => cell is not none) == (scale.level(offset) - scale.level(0)).abs()
 }
 
