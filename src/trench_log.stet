@@ -43,8 +43,9 @@ fn print_groups<E>(found: Findings, strata: Strata, print_line: fn(Str) fails E)
     label = if group.is_event { "Event {events}" } else { "Missed" }
     first = found.ruptures[group.start]
     last = found.ruptures[group.end - 1]
+    depth = strata.surface - found.levels[group.end - 1]
     print_line(
-      "{label}: {thousandths(strata.surface - last.level)} mm down, "
+      "{label}: {thousandths(depth)} mm down, "
         + "{clock(strata.end - last.tick)} ago, offset {thousandths(group.offset)} mm, "
         + "total {thousandths(group.total)} mm, {slip_range(first.slip, last.slip)}"
     )

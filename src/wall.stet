@@ -4,6 +4,7 @@
 import ./catalog { Slip, slip_range }
 import ./quantity { thousandths }
 import ./texturing { textures }
+import ./trench { ruptures_at }
 
 const wall_width = 44
 const fault_at_surface = 12
@@ -53,19 +54,14 @@ fn texture(bed: Size?) -> Text {
 
 // Returns the beds from the oldest. If there are more slips than textures, each bed buries several.
 fn beds_at(slips: [Slip], block: Size) -> List<Bed> {
-  var singles = List<Bed>()
-  for index, slip in slips {
-    movement = slip.movements.first_where(movement => movement.block == block) else continue
-    singles.push(Bed { first_slip: index + 1, last_slip: index + 1, distance: movement.distance })
-  }
-
-  count = min(singles.size, textures.size)
+  ruptures = ruptures_at(block, slips)
+  count = min(ruptures.size, textures.size)
   List.filled_by(count, i => {
-    group = singles[i * singles.size / count..(i + 1) * singles.size / count]
+    buried = ruptures[i * ruptures.size / count..(i + 1) * ruptures.size / count]
     Bed {
-      first_slip: group[0].first_slip,
-      last_slip: group[group.size - 1].last_slip,
-      distance: group.sum(single => single.distance),
+      first_slip: buried[0].slip,
+      last_slip: buried[buried.size - 1].slip,
+      distance: buried.sum(rupture => rupture.distance),
     }
   })
 }
