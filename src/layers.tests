@@ -1,18 +1,8 @@
 import random
-import ./catalog { Movement, Onset }
+import ./captured { lines_from }
+import ./dummy { slips_of }
 import ./machine
 import ./script
-
-// Makes a slip from each list of distances, which has one for every block.
-fn slips_of(table: [List<Int>]) -> List<Slip> {
-  table.map(distances => Slip {
-    onset: Onset { tick: 1, crank: 0, block: 0 },
-    duration: 1,
-    movements: List
-      .filled_by(distances.size, block => Movement { block, distance: distances[block] })
-      .filter(movement => movement.distance != 0),
-  })
-}
 
 // Paints the slips, and returns the number of the layer in each column's cells, from the bottom up.
 fn numbers(slips: [Slip], offsets: [Position], scale: Scale) -> List<Text> {
@@ -36,9 +26,7 @@ test "a backward slip wears layers away, or hangs below the start" {
 }
 
 fn picture_lines(slips: [Slip], offsets: [Position]) -> List<Text> {
-  var lines = List<Text>()
-  print(slips, offsets, line => lines.push(line))
-  lines
+  lines_from(print_line => print(slips, offsets, print_line))
 }
 
 // The texture that's printed in each row of each block's column, from the bottom up.
@@ -234,8 +222,7 @@ test "many slips share a few layers" {
 }
 
 test "the key to shared layers has every slip once, with the newest on top" {
-  var lines = List<Text>()
-  print(slips_of(List.filled(13, [1000])), [13_000], line => lines.push(line))
+  lines = picture_lines(slips_of(List.filled(13, [1000])), [13_000])
   expect lines[2..10] == [
     "Each layer is several slips, and has its first one's number if there's room.",
     "   oooo slip 13",
@@ -257,8 +244,7 @@ test "the key to shared layers has every slip once, with the newest on top" {
 test "the key has whichever textures were chosen" {
   var picture = Picture.new(slips_of(List.filled(13, [1000])), [13_000])
   picture.chosen.reverse()
-  var lines = List<Text>()
-  print_key(picture, line => lines.push(line))
+  lines = lines_from(print_line => print_key(picture, print_line))
   expect lines[..2] == ["   ░░░░ slip 13", "   ▓▓▓▓ slips 11 to 12"]
 }
 

@@ -1,16 +1,16 @@
+import ./block
+import ./captured { lines_from }
 import ./catalog { Onset }
 import ./drawn
+import ./drum
+import ./dummy
 import ./machine { TowerReport }
 import ./shaking { Fall }
 import ./tower { Design }
-import ./drum
-import ./block
 import ./units
 
 fn printed(exhibit: Exhibit, outcome: Outcome, precision: Precision = :exact) -> List<Text> {
-  var lines = List<Text>()
-  print(exhibit, outcome, precision, line => lines.push(line))
-  lines
+  lines_from(print_line => print(exhibit, outcome, precision, print_line))
 }
 
 // Reads a word such as "[3]" or "-1.250,". One with three decimals comes out in thousandths.
@@ -130,12 +130,7 @@ test "whole millimetres keep to their columns, unless they're too long to fit" {
 
 test "a fall in the very tick that a slip begins is listed under that slip" {
   towers: List<Design> = [Design { name: "Hut", block: 0 }, Design { name: "Mast", block: 0 }]
-  slips = List.filled_by(2, i => Slip {
-    onset: Onset { tick: 1000 * (i + 1), crank: 0, block: 0 },
-    duration: 1,
-    movements: [],
-  })
-
+  slips = List.filled_by(2, i => dummy.slip([], tick: 1000 * (i + 1)))
   falls: List<Fall> = [
     Fall { tower: 1, tick: 1999, slip: 1 },
     Fall { tower: 0, tick: 2000, slip: 2 },

@@ -1,6 +1,7 @@
 // These tests run the real main on a simulated machine.
 import random
 import server/scenarios { CommandResult, run_command, start_command }
+import ./captured { lines_from }
 import ./drawn
 import ./model
 import ./stop { Stop }
@@ -446,8 +447,7 @@ test "with no trench, the log says so" with scenarios {
 test "any exhibit's whole record can be printed" (seed: u32) {
   exhibit = drawn.exhibit(seed)
   outcome = machine.run(exhibit) catch _ { return }
-  var lines = List<Text>()
-  print_report(Part.all, exhibit, outcome, :exact, line => lines.push(line))
+  lines = lines_from(print_line => print_report(Part.all, exhibit, outcome, :exact, print_line))
   expect lines.count(line => line.starts_with("Slip ") and not line.starts_with("Slip rate"))
     == outcome.slips.size
   expect lines.count(line => line.starts_with("TRENCH WALL")) == exhibit.trenches.size
@@ -468,9 +468,7 @@ test "the ground and the crew never change the traces, the catalog or the layers
 
 fn record(parts: [Part], exhibit: Exhibit) -> List<Text> {
   outcome = machine.run(exhibit) catch stop { return ["{stop.reason.message()} in {stop.tick}"] }
-  var lines = List<Text>()
-  print_report(parts, exhibit, outcome, :exact, line => lines.push(line))
-  lines
+  lines_from(print_line => print_report(parts, exhibit, outcome, :exact, print_line))
 }
 
 test "a record in which nothing happens" with scenarios {

@@ -1,4 +1,4 @@
-import ./catalog { Movement, Onset }
+import ./dummy { slip }
 
 // Groups a rupture for each pair, which is its level and its distance.
 fn grouped(pairs: [(Int, Int)], thinnest_bed: Resolution, sees: Resolution) -> List<Group> {
@@ -7,12 +7,7 @@ fn grouped(pairs: [(Int, Int)], thinnest_bed: Resolution, sees: Resolution) -> L
 }
 
 test "a trench has the slips that list its block, under the catalog's numbers" {
-  slips = List.filled_by(3, i => Slip {
-    onset: Onset { tick: 10 * i, crank: 0, block: 0 },
-    duration: 1,
-    movements: [Movement { block: 0, distance: 9 }, Movement { block: 1 + i % 2, distance: i - 5 }],
-  })
-
+  slips = List.filled_by(3, i => slip([(0, 9), (1 + i % 2, i - 5)], tick: 10 * i))
   found = Trench { block: 1 }.findings(slips, [4, 5, 6])
   expect found.levels == [4, 6]
   expect found.ruptures

@@ -1,5 +1,6 @@
 import random
 import ./block { Settings }
+import ./captured { lines_from }
 import ./drawn
 import ./exhibit { Action }
 import ./log_model
@@ -7,11 +8,13 @@ import ./machine
 import ./script
 import ./units { millimetre, second, year }
 
+fn log_lines(exhibit: Exhibit, slips: [Slip]) -> List<Text> {
+  lines_from(print_line => print(exhibit, slips, print_line))
+}
+
 fn logged(text: Str) -> Text {
   exhibit = script.parse(text)
-  var lines = List<Text>()
-  print(exhibit, machine.run(exhibit).slips, line => lines.push(line))
-  lines.join("\n")
+  log_lines(exhibit, machine.run(exhibit).slips).join("\n")
 }
 
 test "a small slip is missed, and two close ones merge" {
@@ -243,10 +246,9 @@ test "the figures are exact over 99 million years" {
 fn checked_log(exhibit: Exhibit) -> List<Text> {
   outcome = machine.run(exhibit) catch _ { return [] }
   exhibit.trenches.flat_map(trench => {
-    var printed = List<Text>()
-    print(Exhibit { ..exhibit, trenches: [trench] }, outcome.slips, line => {
-      if not line.is_empty() { printed.push(line.words().list().join(" ")) }
-    })
+    printed = log_lines(Exhibit { ..exhibit, trenches: [trench] }, outcome.slips)
+      .filter(line => not line.is_empty())
+      .map(line => line.words().list().join(" "))
 
     expect printed[2..] == log_model.log(exhibit, outcome.slips, trench)
     if printed.last_where(line => line.contains("total")) is some(oldest) {

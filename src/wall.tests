@@ -1,33 +1,28 @@
 import random
-import ./catalog { Movement, Onset }
+import ./captured { lines_from }
+import ./dummy { slip }
 
-fn slip(block: Size, distance: Int) -> Slip {
-  Slip {
-    onset: Onset { tick: 1, crank: 0, block },
-    duration: 1,
-    movements: [Movement { block, distance }],
-  }
-}
+// The wall of a trench at the first block.
+fn wall_lines(slips: [Slip]) -> List<Text> { lines_from(print_line => print(slips, 0, print_line)) }
 
 test "only the slips that moved this block leave a bed" {
-  expect beds_at([slip(0, 5), slip(1, 6), slip(0, -7)], 0) == [
+  expect beds_at([slip([(0, 5)]), slip([(1, 6)]), slip([(0, -7)])], 0) == [
     Bed { first_slip: 1, last_slip: 1, distance: 5 },
     Bed { first_slip: 3, last_slip: 3, distance: -7 },
   ]
 }
 
 test "the side that dropped gets the thicker bed" {
-  (left, right) = sides(beds_at([slip(0, 8), slip(0, -2), slip(0, 4)], 0))
+  (left, right) = sides(beds_at([slip([(0, 8)]), slip([(0, -2)]), slip([(0, 4)])], 0))
   expect left == [2, 1, 1, 1, 0]
   expect right == [2, 2, 2, 2, 2, 1, 0, 0, 0, 0, 0, 0, 0, 0, 0]
 }
 
 test "the beds add up to the offset, and the wall is a rectangle" (distances: List<i16>) {
-  slips = distances.map(distance => slip(0, distance))
+  slips = distances.map(distance => slip([(0, Int(distance))]))
   expect beds_at(slips, 0).sum(bed => bed.distance) == distances.sum(distance => Int(distance))
 
-  var lines = List<Text>()
-  print(slips, 0, line => lines.push(line))
+  lines = wall_lines(slips)
   for line in lines[min(3, lines.size)..] { expect line.cut(' ').0.char_count() == wall_width }
 }
 
@@ -44,11 +39,10 @@ test "each printed step is the nearest to the truth, whichever way the slips wen
   var rng = random.new(seed)
   most = each(2, 7, 100_000)
   slips = List.filled_by(1 + rng.below(20), _ => {
-    slip(0, (1 + rng.below(most)) * if rng.below(2) == 0 { 1 } else { -1 })
+    slip([(0, (1 + rng.below(most)) * if rng.below(2) == 0 { 1 } else { -1 })])
   })
 
-  var lines = List<Text>()
-  print(slips, 0, line => lines.push(line))
+  lines = wall_lines(slips)
   distances = beds_at(slips, 0).map(bed => bed.distance)
   total = max(distances.sum(distance => distance.abs()), 1)
   for bed, distance in distances {
