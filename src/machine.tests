@@ -1,5 +1,5 @@
 import random
-import ./block { Mass, Settings, newton }
+import ./block { Settings, newton }
 import ./drawn
 import ./exhibit { Action }
 import ./model
@@ -65,15 +65,34 @@ test "the random exhibits have slips and falls of every kind to compare" {
 
 type Ending = finished(Outcome) | stopped(Stop)
 
-test "it also does with any settings that a script may give" (seed: u32) {
-  exhibit = drawn.exhibit(seed)
-  skipped = Ending.finished(run(exhibit)) catch stop { Ending.stopped(stop) }
-  stepped = Ending.finished(model.run(exhibit)) catch stop { Ending.stopped(stop) }
+// Returns how the run ends, once it has checked that the model's ends in the same way.
+fn checked_ending(exhibit: Exhibit, capacity: Size = max_slips) -> Ending {
+  skipped = Ending.finished(run(exhibit, capacity)) catch stop { Ending.stopped(stop) }
+  stepped = Ending.finished(model.run(exhibit, capacity)) catch stop { Ending.stopped(stop) }
   expect skipped == stepped
+  skipped
 }
 
-// Found by the test above. The row is loosely sprung and is jerked by kilometres, so its heavy
-// block passes 10,000 N s.
+test "skipping agrees with stepping on drawn exhibits, whatever their settings" (seed: u32) {
+  _ = checked_ending(drawn.exhibit(seed))
+}
+
+test "the drawn exhibits reach the ends of the ranges, with slips to compare" {
+  exhibits = List.filled_by(100, seed => drawn.exhibit(u32(seed)))
+  expect exhibits.any(exhibit => exhibit.actions.is_empty())
+
+  slipping = exhibits.filter(exhibit => run(exhibit).slips.size > 1)
+  expect slipping.size > 25
+  blocks = slipping.flat_map(exhibit => exhibit.blocks)
+  expect blocks.has(Settings {}) and blocks.any(block => block.mass == 10_000)
+  expect blocks.any(block => 0 < block.spring < 10) and blocks.any(block => block.spring == 10_000)
+  expect slipping.any(
+    exhibit => exhibit.towers.any(tower => tower.period > 2000 and tower.damping < 5)
+  )
+}
+
+// This was one of the drawn exhibits. The row is loosely sprung and is jerked by kilometres, so its
+// heavy block passes 10,000 N s.
 test "a run is wrecked where stepping through every tick would be" {
   light = Settings { mass: 100, spring: 1, link: 0, grip: 1000 * newton }
   exhibit = Exhibit {
@@ -104,26 +123,9 @@ test "a run is stopped at whichever slip is one too many, and is whole if there'
 
   capacity = Size(Int(seed) % whole.slips.size)
   onset = whole.slips[capacity].onset
-  skipped = Ending.finished(run(exhibit, capacity)) catch stop { Ending.stopped(stop) }
-  stepped = Ending.finished(model.run(exhibit, capacity)) catch stop { Ending.stopped(stop) }
-  expect skipped == stepped
-  expect skipped is :stopped(stop)
+  expect checked_ending(exhibit, capacity) is :stopped(stop)
     and stop.tick == onset.tick
     and stop.reason == :catalog_full(capacity, onset.crank)
-}
-
-test "those exhibits reach the ends of the ranges, with slips to compare" {
-  exhibits = List.filled_by(100, seed => drawn.exhibit(u32(seed)))
-  expect exhibits.any(exhibit => exhibit.actions.is_empty())
-
-  slipping = exhibits.filter(exhibit => run(exhibit).slips.size > 1)
-  expect slipping.size > 25
-  blocks = slipping.flat_map(exhibit => exhibit.blocks)
-  expect blocks.has(Settings {}) and blocks.any(block => block.mass == 10_000)
-  expect blocks.any(block => 0 < block.spring < 10) and blocks.any(block => block.spring == 10_000)
-  expect slipping.any(
-    exhibit => exhibit.towers.any(tower => tower.period > 2000 and tower.damping < 5)
-  )
 }
 
 // The slips are 10 s apart, and the mast sways for minutes after each. So the drum never stops,
@@ -143,9 +145,6 @@ test "a tall, lightly damped tower is still swaying when the next slip begins" {
     expect outcome.slips.all(slip => not (0 <= outcome.falls[0].tick - slip.onset.tick < second))
   }
 }
-
-type FewBlocks = List<Settings> where it.size <= 6
-type Jerk = Int where -3 * millimetre <= it <= 3 * millimetre
 
 const lone = Settings { spring: 100, grip: 4 * newton, sliding: 75 }
 
@@ -185,25 +184,6 @@ test "the liveliest blocks come to rest" {
   blocks = [lively, Settings { ..lively, spring: 0 }, lively, Settings { ..lively, mass: 10_000 }]
   exhibit = Exhibit { blocks, actions: [:leg(each(51, 300, 2000), 1)] }
   expect run(exhibit) == model.run(exhibit)
-}
-
-test "a swinging block never gains energy" (mass: Mass) {
-  lively = Settings { mass, spring: 10_000, grip: newton / 2, sliding: 10 }
-  var row = Row.new([lively]), ticks = 0
-  while row.tick(5 * millimetre) {
-    ticks += 1
-    expect (row.blocks[0].offset - 5 * millimetre).abs() <= 5100 and ticks < 60 * second
-  }
-}
-
-test "any row comes to rest after a jerk" (blocks: FewBlocks, jerk: Jerk) {
-  var row = Row.new(blocks), ticks = 0
-  while row.tick(jerk) {
-    ticks += 1
-    expect ticks < 3600 * second
-  }
-
-  expect row.is_asleep(jerk)
 }
 
 // The slip takes 0.22 s, which shakes a tower of 0.4 s far harder than one of 0.05 s.

@@ -1,6 +1,6 @@
 import random
-import ./block { newton }
-import ./units { millimetre }
+import ./block { Mass, newton }
+import ./units { millimetre, second }
 
 // Holds the crank still until the row is at rest, and returns the offsets.
 fn offsets_after(settings: [Settings], crank: Position) -> List<Int> {
@@ -37,6 +37,28 @@ test "a slip wakes sleeping blocks on both sides, and treats them alike" {
 test "a block with no spring is towed by its link" {
   offsets = offsets_after([weak, Settings { ..weak, spring: 0 }], 100 * millimetre)
   expect offsets[1] > 0 and (offsets[0] - offsets[1]).abs() <= 10 * millimetre
+}
+
+test "a swinging block never gains energy" (mass: Mass) {
+  lively = Settings { mass, spring: 10_000, grip: newton / 2, sliding: 10 }
+  var row = Row.new([lively]), ticks = 0
+  while row.tick(5 * millimetre) {
+    ticks += 1
+    expect (row.blocks[0].offset - 5 * millimetre).abs() <= 5100 and ticks < 60 * second
+  }
+}
+
+type FewBlocks = List<Settings> where it.size <= 6
+type Jerk = Int where -3 * millimetre <= it <= 3 * millimetre
+
+test "any row comes to rest after a jerk" (blocks: FewBlocks, jerk: Jerk) {
+  var row = Row.new(blocks), ticks = 0
+  while row.tick(jerk) {
+    ticks += 1
+    expect ticks < 3600 * second
+  }
+
+  expect row.is_asleep(jerk)
 }
 
 // Whether the next tick will visit a block.
