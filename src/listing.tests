@@ -18,14 +18,18 @@ fn number(word: Str) -> Int {
   word.trim_chars(ascii_set("[],")).replace(".", "").to_int() else panic("{word} isn't a number")
 }
 
-// Reads a time of less than a day.
-fn tick(word: Str) -> Int {
-  parts = word.split(':').map(part => number(part))
-  parts[0] * 3_600_000 + parts[1] * 60_000 + parts[2]
+// Reads the time in a line such as "Final offsets at 2d 04:05:06.789, crank 1.000 mm". It has to be
+// less than a year.
+fn tick_in(line: Str) -> Int {
+  time = line.cut_text(" at ").1?.cut(',').0 else panic("there's no time in {line}")
+  (days, rest) = time.cut_text("d ")
+  parts = (rest else time).split(':').map(part => number(part))
+  start_of_day = if rest is none { 0 } else { number(days) * 86_400_000 }
+  start_of_day + parts[0] * 3_600_000 + parts[1] * 60_000 + parts[2]
 }
 
 // Works out what happened from the printed words alone, as a reader would.
-fn read_back(lines: [Text], names: [Text]) -> Outcome {
+pub fn read_back(lines: [Text], names: [Text] = []) -> Outcome {
   var outcome = Outcome { slips: [], offsets: [], crank: 0, ticks: 0 }, is_final = false
   for line in lines {
     words = line.words().list()
@@ -34,7 +38,7 @@ fn read_back(lines: [Text], names: [Text]) -> Outcome {
         "Slip",
         count,
         "at",
-        time,
+        ..,
         "crank",
         crank,
         "mm,",
@@ -46,7 +50,7 @@ fn read_back(lines: [Text], names: [Text]) -> Outcome {
         "s",
       ] => {
         expect number(count) == outcome.slips.size + 1
-        onset = Onset { tick: tick(time), crank: number(crank), block: number(block) - 1 }
+        onset = Onset { tick: tick_in(line), crank: number(crank), block: number(block) - 1 }
         outcome.slips.push(Slip { onset, duration: number(span), movements: [] })
       }
       [name, "fell,", delay, "s", "after", "the", "slip", "began"] => {
@@ -54,8 +58,8 @@ fn read_back(lines: [Text], names: [Text]) -> Outcome {
         began = outcome.slips[outcome.slips.size - 1].onset.tick
         outcome.falls.push(Fall { tower, tick: began + number(delay), slip: outcome.slips.size })
       }
-      ["Final", "offsets", "at", time, "crank", crank, "mm"] => {
-        outcome.ticks = tick(time)
+      ["Final", "offsets", "at", .., "crank", crank, "mm"] => {
+        outcome.ticks = tick_in(line)
         outcome.crank = number(crank)
         is_final = true
       }

@@ -107,20 +107,6 @@ test "a tower with the least limit falls" with scenarios {
   })
 }
 
-// Adds up the printed movements of each block, in micrometres.
-fn printed_totals(text: Str) -> Map<Text, Int> {
-  var totals = Map<Text, Int>()
-  for line in text.lines() {
-    if not line.trim().starts_with("[") { continue }
-    for pair in line.words().list().chunks(2) {
-      totals.get_or_insert(pair[0], 0) += pair[1].replace(".", "").to_int() else panic("no number")
-    }
-  }
-
-  totals.retain((_, total) => total != 0)
-  totals
-}
-
 type Few = Int where 1 <= it <= 12
 
 test "the printed movements add up to the printed offsets" (count: Few, back: Few) with scenarios {
@@ -131,9 +117,16 @@ test "the printed movements add up to the printed offsets" (count: Few, back: Fe
     crank -{3 * back}mm over 1min
     """
   with_tool(() => {
-    (slips, offsets) = run_command("--only catalog", input: input).stdout.cut_text("Final offsets")
-    expect slips.contains("Slip 2 ")
-    expect printed_totals(slips) == printed_totals(offsets else "")
+    printed = run_command("--only catalog", input: input).stdout
+    shown = listing.read_back(printed.lines().map(line => "{line}"))
+    expect shown.slips.size >= 2
+
+    var totals = List.filled(count, 0)
+    for slip in shown.slips {
+      for movement in slip.movements { totals[movement.block] += movement.distance }
+    }
+
+    expect totals == shown.offsets.map(offset => Int(offset))
   })
 }
 
@@ -408,9 +401,8 @@ test "the help" with scenarios {
   })
 }
 
-test "--whole-mm is in the help, and takes no value" with scenarios {
+test "--whole-mm takes no value" with scenarios {
   with_tool(() => {
-    expect run_command("--help").stdout.contains("  --whole-mm  ")
     expect run_command("lone --whole-mm=1")
       == refusal(2, "--whole-mm doesn't take a value (see --help)")
   })
@@ -556,7 +548,6 @@ test "each way of failing has its message and its exit code" with scenarios {
       == refusal(1, "line 7: the ground would rise past 1000km")
     scenarios.write_file("binary", [u8(255)])
     expect run_command("binary") == refusal(1, "line 1: this line isn't UTF-8 text")
-    expect run_command("--help").stdout.contains("usage")
   })
 }
 
