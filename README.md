@@ -1,66 +1,115 @@
 # Earthquake Crank Machine
 
-A simulated exhibit for talks about faults. A crank drags a row of spring-linked blocks until they
-slip, which shakes toy towers and moves the pens on a paper drum. Each slip is worked out a
-millisecond at a time, in whole numbers, and the quiet between slips is skipped in one calculation.
-So the crank can turn at a hand's pace, or at the Alpine Fault's 27 mm a year.
+This program simulates a table-top exhibit, for community talks on how a fault makes earthquakes. A
+crank slowly drags a row of blocks that are linked by springs. Friction holds each block until the
+pull is too much, and then it slips suddenly, and may take its neighbours with it. Each slip shakes
+toy towers, and moves the pens on a paper drum.
+
+You describe the exhibit and the cranking in a short script, and the program prints what happened. It
+works each slip out a millisecond at a time, in whole numbers, and skips the quiet between slips in
+one calculation. So the crank can turn at a hand's pace, or at the Alpine Fault's 27 mm a year.
+
+## A first run
+
+This script is [examples/first.quake](examples/first.quake):
+
+    # Three blocks. The middle one is rougher, and has a tower on it.
+    blocks 3 link 40N/m
+    block 2 grip 6N
+    tower Chimney on 2 limit 15mm
+    crank 90mm over 1min
+
+Build the program, and then give it the script. Your terminal's font needs Braille characters.
 
     stet build
-    tmp/main examples/talk.quake
-    tmp/main examples/talk.quake --only catalog --whole-mm
-    tmp/main examples/alpine.quake --only layers
-    tmp/main examples/trench.quake --only log
-    printf 'blocks 1\ncrank 2m at 27mm/y\n' | tmp/main --only catalog
+    tmp/main examples/first.quake
 
-It prints three parts, and a fourth if the script has a `sediment` line. `--only` chooses any one of
-the four. The terminal's font needs Braille characters.
-[test/expected/talk.txt](test/expected/talk.txt) is a whole record.
+It prints this record:
 
-**traces** is the drum's paper, with the start of each slip marked along the top, and numbered where
-there's room.
+    PEN TRACES
+    The drum takes 6s a turn, and waits while nothing moves. ┬1 marks slip 1.
+    Each pen is scaled to its widest swing:
+       block 2, 8.137 mm
+       Chimney, 15.038 mm
 
-    ───────────────────┬16───┬17────────────┬─┬19───────────────────
-                                                ⢀⡤⡀ ⣀⡀
-    ⠳⠴⠋⠓⠶⠚⠓⠒⠒⠒⠒⠒⠒⠒⠒⠒⠒⠒⠒⠒⠒⠒⠒⠒⠒⠒⠒⠒⠒⠒⠒⠒⠒⠒⠒⠒⠒⠒⠒⠒⠒⠒⠒⣆⡼ ⢳⣰⠃⠳⣤⠏⠙⠦⠞⠙⠦⠖⠛⠒⠒⠒⠒⠒ block 4
+    ┬1┬2────────────────────┬3──────────────────────────────────────
+       ⢀⣿ ⣤ ⣀
+    ⠒⠒⢲⣸⠘⣦⠏⣧⠏⢧⠏⠳⠞⠳⠞⠓⠒⠒⠒⠒⠒⠒⠒⠒⠒⠒⠒                                      block 2
+       ⠁ ⠛ ⠈
+        ⢰⠃
+    ⠒⠒⢲⡀⡏                                                            Chimney
+       ⠙⠁
 
-                                                  ⢠⠇
-                             ⠒⠒⠒⠒⠒⠒⠒⠒⠒⠒⠒⠒⠒⠒⠒⠒⠒⠒⠲⣄ ⡎                  Chimney
-                                                ⠘⠚⠁
+    CATALOG OF SLIPS
+    Movements are in mm, and [3] is block 3.
 
-**catalog** lists every slip, how far it moved each block in mm, and any tower that it felled.
+    Slip 1 at 00:00:44.445, crank 66.667 mm, from block 1, for 0.223 s
+       [1]   24.201   [3]   24.201
+    Slip 2 at 00:00:45.156, crank 67.734 mm, from block 2, for 0.189 s
+       [2]   25.836
+       Chimney fell, 0.267 s after the slip began
+    Slip 3 at 00:00:59.852, crank 89.778 mm, from block 1, for 0.223 s
+       [1]   24.189   [3]   24.189
 
-    Slip 11 at 00:01:20.460, crank 60.345 mm, from block 4, for 0.301 s
-       [2]   16.820   [3]   24.420   [4]   20.170
-       Chimney fell, 0.283 s after the slip began
+    Final offsets at 00:01:00.075, crank 90.000 mm
+       [1]   48.390   [2]   25.836   [3]   48.390
 
-For a handout, `--whole-mm` shows the catalog's movements and final offsets in whole millimetres. The
-times, the crank and the towers keep their decimals, and the other parts don't change.
+    Chimney, on block 2, is down. Its widest sway was 15.038 mm, and its limit is 15.000 mm.
 
-    Slip 11 at 00:01:20.460, crank 60.345 mm, from block 4, for 0.301 s
-       [2]       17   [3]       24   [4]       20
-       Chimney fell, 0.283 s after the slip began
+    LAYERS OF OFFSET
+    Each column is a block, and its height is its offset in mm.
+    Each layer is one slip, and has its number if there's room.
 
-An offset goes to the nearest millimetre, and a half to the higher number, so -45.500 is `-45`. A
-movement is the difference between the block's rounded offsets before and after the slip, as if read
-off a ruler. That way a block's movements still add up to its final offset, and each is less than 1 mm
-out. So equal slips may not look equal: two of 40.288 mm are shown as `40` and `41`, and end at `81`.
+    48.000 ┬·· 3 ···        ·· 3 ···
+           │········        ········
+           │········        ········
+           │········        ········
+    36.000 ┬········        ········
+           │········        ········
+           │········        ········
+           │········▓▓ 2 ▓▓▓········
+    24.000 ┬░░ 1 ░░░▓▓▓▓▓▓▓▓░░ 1 ░░░
+           │░░░░░░░░▓▓▓▓▓▓▓▓░░░░░░░░
+           │░░░░░░░░▓▓▓▓▓▓▓▓░░░░░░░░
+           │░░░░░░░░▓▓▓▓▓▓▓▓░░░░░░░░
+    12.000 ┬░░░░░░░░▓▓▓▓▓▓▓▓░░░░░░░░
+           │░░░░░░░░▓▓▓▓▓▓▓▓░░░░░░░░
+           │░░░░░░░░▓▓▓▓▓▓▓▓░░░░░░░░
+           │░░░░░░░░▓▓▓▓▓▓▓▓░░░░░░░░
+     0.000 └────────────────────────
+     block     1       2       3
 
-**layers** stacks each block's slips up to its final offset. Each slip has one texture, and slips whose
-cells share an edge get different ones. There are only 8, so a crowded picture can run out, if a slip
-touches 8 others that already have them all. A line above the picture then says
-`Some layers that touch have the same texture.` It's rare, and comes of slips that lie in many patches,
-as when a brisk crank drags a long, rough row. The program doesn't go back on a choice, so a
-picture may run out where trying every choice would have found a way.
+The record has three parts, and a fourth if the script has a `sediment` line.
 
-This part also draws the wall of any trench. The step at the foot of each bed shows the sum of its own
-movement and all younger beds', to the nearest row, with a half going away from zero. 14 rows stand
-for all the beds' movements added without their signs. That picture doesn't depend on the sediment,
-or on what the crew can see.
+- The **traces** are the drum's paper. The start of each slip is marked along the top, and numbered
+  where there's room.
+- The **catalog** lists every slip, how far it moved each block, and any tower that it felled. It ends
+  with each block's offset, which is how far the block is from where it began.
+- The **layers** stack each block's slips up to its final offset. This part also draws the wall of any
+  trench that the script digs.
+- The **log** is what a crew would find in each trench, beside what happened. See
+  [Trench logs](#trench-logs).
 
-**log** is what a crew would read in each trench, beside what happened. See [Trench logs](#trench-logs).
+To print just one of the four, add an option such as `--only catalog`. For a handout, add `--whole-mm`,
+which shows the catalog's movements and final offsets in whole millimetres. If you name no script, the
+program reads one from standard input.
 
-It exits with 1 for a mistake in the script or a run that was stopped, 2 for a wrong option or a file
-that can't be read, and 3 if output was lost, whether that's the record or the help.
+The program exits with 1 for a mistake in the script or a run that was stopped, 2 for a wrong option or
+a file that can't be read, and 3 if output was lost, whether that's the record or the help.
+
+There are three longer examples. [talk.quake](examples/talk.quake) is a whole demonstration, whose
+record is [test/expected/talk.txt](test/expected/talk.txt). [alpine.quake](examples/alpine.quake) runs
+for fifteen years, and [trench.quake](examples/trench.quake) has a trench to log.
+
+## What you can rely on
+
+Three things are proved for any run that ends without a crash. A stuck block moves only when its load
+exceeds its grip. Skipping quiet time never misses or shifts a slip. Each block's final offset is the
+exact sum of its movements in the catalog.
+
+Reading the script, the physics of sliding and swaying, and printing the record are only tested.
+[What's proved](#whats-proved) and [What's only tested](#whats-only-tested) have the full lists, and
+[Fine print](#fine-print) has the limits on rounding, textures, tiny sways and speed.
 
 ## Scripts
 
@@ -97,18 +146,7 @@ Any line from `crank` down ends the setting up, and only `crank` and `wait` take
 | `sees` | 1mm | 0mm to 1km | The smallest offset that they notice |
 
 The units are `um mm cm m km`, `ms s min h d y`, `g kg`, `mN N`, `N/m` and `%`. A row can have a
-million blocks, the track runs 1000 km each way, and a script can last 100 million years. A sway of
-under 0.1 mm stops dead with its block, so many such sways never add up to a larger one.
-
-Time goes by the shaking, and not by the years. Ten thousand years of examples/alpine.quake, which is
-115,000 slips, took 2.5 seconds. One slip that ran along 100,000 blocks took 0.2 seconds, and along a
-million 2 seconds, whether it began at an end or in the middle. But each slip also takes a look at the
-whole row. So a rough row of 10,000 blocks took 10 seconds for 47,000 slips, and one that's twice as
-long takes three or four times as long.
-
-The whole record is kept until the run ends, so a run's memory grows with its slips and its shaking.
-`blocks 8` with `crank 480km at 27mm/y` took 20 seconds and 660 MB to fill the catalog. More blocks,
-more pens and towers, longer swaying and a faster drum all take more.
+million blocks, the track runs 1000 km each way, and a script can last 100 million years.
 
 ## Trench logs
 
@@ -138,10 +176,10 @@ and a flood merge some slips, and one is too small to see:
 `crank` or a `wait` that would take it past 1000 km is refused on its line.
 
 **A trench's slips** are those in which the catalog lists its block, with the catalog's times and
-numbers. A slip's level is the lowest that the ground stands from then on, rounded down to a
-micrometre. A slip joins the group of the one before if its level is less than `bed` above that
-slip's. A group's offset is the sum of its movements. It's an event if that's at least `sees`, in
-either direction, and is otherwise missed.
+numbers. So "slips 36 to 47" may span some that left its block alone. A slip's level is the lowest
+that the ground stands from then on, rounded down to a micrometre. A slip joins the group of the one
+before if its level is less than `bed` above that slip's. A group's offset is the sum of its
+movements. It's an event if that's at least `sees`, in either direction, and is otherwise missed.
 
 **Each group has a line,** youngest first, with the depth and age of its last slip. Depth is measured
 from the final height, which is rounded down as a level is. Every age counts back from the script's
@@ -176,9 +214,10 @@ of the last `crank` to have begun by that millisecond, and never any other kind 
 ## What's proved
 
 These hold for any exhibit whose run ends without a panic. "Stepping" means visiting every block in
-every millisecond, and skipping nothing. [src/stepping.stet](src/stepping.stet) defines it, and the
-claims on `run` in [src/machine.stet](src/machine.stet) compare the program with it. A "stroke" is
-the movement that one `crank` line makes.
+every millisecond, and skipping nothing. [src/row_stepping.stet](src/row_stepping.stet) and
+[src/stepping.stet](src/stepping.stet) define it, and the claims on `run` in
+[src/machine.stet](src/machine.stet) compare the program with it. A "stroke" is the movement that one
+`crank` line makes.
 
 - **Grips.** A stuck block stays exactly as it is unless its load exceeds its grip, and then it breaks
   loose in that same millisecond. That includes any blocks that the program passes over to save time.
@@ -218,8 +257,8 @@ the movement that one `crank` line makes.
 
 The proofs leave out four things, which are only tested:
 
-- **Reading.** They begin with the settings and strokes as they were read, and not with the script's
-  text.
+- **Reading a script.** They begin with the settings and strokes as they were read, and not with the
+  script's text.
 - **The physics.** Stepping uses the program's own arithmetic for one millisecond of a sliding block,
   a swaying tower or seismograph, and the drum. A mistake there would be in both.
 - **Passing figures from one step to the next.** That's giving each slip the level for its own time,
@@ -229,31 +268,83 @@ The proofs leave out four things, which are only tested:
 
 ## What's only tested
 
-- The physics, including which pen draws which sway and when the drum turns. The whole outcome is
-  compared with that of a separately written model, on short scripts for up to 7 blocks, drawn from
-  the whole range of every setting. A sliding block and a swaying tower also agree with the
+- **The physics** is compared with a separately written model, including which pen draws which sway
+  and when the drum turns. The whole outcome has to match, on short scripts for up to 7 blocks, drawn
+  from the whole range of every setting. A sliding block and a swaying tower also agree with the
   textbook's formulas. A swing that stops dead wouldn't have gone on to pass any `limit` by itself.
-- Everything comes to rest after the crank stops, so that the run does end.
-- Reading a script. Drawn exhibits are written out as scripts and read back, and a mistake is blamed
-  on its own line, with any kind of line ending.
-- A stopped run's message, including which line the blamed stroke was on. Drawn scripts fling a
-  block in each way, and the message is compared with what the model gives.
-- That the catalog holds 1,000,000 slips, as the proofs are for any size. The built program is run
-  with exactly that many, and with more.
-- A trench's whole log, including each depth and age, the events' numbers and both columns. It's
-  compared with that of a separately written model, which notes the ground's height in every
-  millisecond. The built program also logs 1,000,000 slips over 99.9 million years.
-- That `sediment`, `erode`, `bed` and `sees` change no other part. Drawn exhibits are printed with them
+- **Coming to rest** after the crank stops, so that the run does end, is tried on drawn rows and towers.
+- **Reading a script** is tried by writing drawn exhibits out as scripts and reading them back. A
+  mistake is blamed on its own line, with any kind of line ending.
+- **A stopped run's message** is compared with what the model gives, including which line the blamed
+  stroke was on. Drawn scripts fling a block in each way.
+- **The catalog's size** is tried by running the built program with exactly 1,000,000 slips, and with
+  more. The proofs are for any size.
+- **A trench's whole log** is compared with that of a separately written model, which notes the
+  ground's height in every millisecond. That includes each depth and age, the events' numbers and both
+  columns. The built program also logs 1,000,000 slips over 99.9 million years.
+- **`sediment`, `erode`, `bed` and `sees`** change no other part. Drawn exhibits are printed with them
   and without.
-- That `--whole-mm` changes no other part, message or exit code, on a few examples.
-- Printing. The printed catalog is read back and compared with the outcome, and its movements are
-  added up, with `--whole-mm` and without. The pictures are compared with examples. A wall's steps
-  and beds are measured as printed, for slips drawn in both directions.
-- The layers' textures, which are read back from drawn pictures of up to 140 blocks. Each slip has
-  one. Slips that touch only share one if the textures ran out, and the picture says so just then.
-- Speed. In drawn rows, a millisecond of sliding only visits the blocks that have slid lately and their
-  neighbours. The built program runs one slip along a million blocks, under a time limit.
-- That a record or the help exits with 3 if it's sent to a full disk or a closed output.
+- **`--whole-mm`** changes no other part, message or exit code, on a few examples.
+- **Printing** is tried by reading the printed catalog back, comparing it with the outcome and adding
+  up its movements, with `--whole-mm` and without. The pictures are compared with examples. A wall's
+  steps and beds are measured as printed, for slips drawn in both directions.
+- **The layers' textures** are read back from drawn pictures of up to 140 blocks. Each slip has one.
+  Slips that touch only share one if the textures ran out, and the picture says so just then.
+- **Speed** is tried on drawn rows, where a millisecond of sliding only visits the blocks that have slid
+  lately and their neighbours. The built program runs one slip along a million blocks, under a time
+  limit.
+- **Lost output** is tried by sending a record or the help to a full disk or a closed output, which
+  has to exit with 3.
 
 Arithmetic is checked for overflow as the program runs, and indexes for their range, wherever that
 isn't ruled out when it's built. If such a check failed, the program would panic and exit with 101.
+
+## Fine print
+
+### Whole millimetres
+
+With `--whole-mm`, the times, the crank and the towers keep their decimals, and the other parts don't
+change. A slip lists the same blocks, even if one's movement is shown as `0`.
+
+An offset goes to the nearest millimetre, and a half to the higher number, so -45.500 is `-45`. A
+movement is the difference between the block's rounded offsets before and after the slip, as if read
+off a ruler. That way a block's movements still add up to its final offset, and each is less than 1 mm
+out. So equal slips may not look equal: two of 40.288 mm are shown as `40` and `41`, and end at `81`.
+
+### Textures
+
+In the layers, each slip has one texture, and slips whose cells share an edge get different ones. There
+are only 8, so a crowded picture can run out, if a slip touches 8 others that already have them all. A
+line above the picture then says `Some layers that touch have the same texture.` It's rare, and comes
+of slips that lie in many patches, as when a brisk crank drags a long, rough row. The program doesn't
+go back on a choice, so a picture may run out where trying every choice would have found a way.
+
+### Trench walls
+
+The step at the foot of each bed shows the sum of its own movement and all younger beds', to the
+nearest row, with a half going away from zero. 14 rows stand for all the beds' movements added without
+their signs. The wall doesn't depend on the sediment, or on what the crew can see.
+
+### Tiny sways
+
+A sway of under 0.1 mm stops dead with its block, so many such sways never add up to a larger one.
+Because of that, a tower with a limit near 0.2 mm may stand when it should fall, even within one slip.
+
+### Speed and memory
+
+Time goes by the shaking, and not by the years. Ten thousand years of examples/alpine.quake, which is
+115,000 slips, took 2.5 seconds. One slip that ran along 100,000 blocks took 0.2 seconds, and along a
+million 2 seconds, whether it began at an end or in the middle. But each slip also takes a look at the
+whole row. So a rough row of 10,000 blocks took 10 seconds for 47,000 slips, and one that's twice as
+long takes three or four times as long.
+
+The whole record is kept until the run ends, so a run's memory grows with its slips and its shaking.
+`blocks 8` with `crank 480km at 27mm/y` took 20 seconds and 660 MB to fill the catalog. More blocks,
+more pens and towers, longer swaying and a faster drum all take more.
+
+A tower that sways for long is costly, even when no trace is printed. This script took about 8 seconds
+and 200 MB for its 674 slips:
+
+    blocks 8
+    tower Tall on 4 period 5s damping 1% limit 1m
+    crank 27m at 27mm/y

@@ -28,6 +28,22 @@ test "the talk's whole record" with scenarios {
   })
 }
 
+const readme: Str = embed "../README.md"
+const first_example: Str = embed "../examples/first.quake"
+
+// The text as a block of code in README.md, with the blank lines that set it apart.
+fn code_block(text: Str) -> Text {
+  lines = text.lines().map(line => if line.is_empty() { "" } else { "    {line}" })
+  ":\n\n{lines.join("\n")}\n\n"
+}
+
+test "README.md's first run is as it's shown" with scenarios {
+  expect readme.contains(code_block(first_example))
+  with_tool(() => {
+    expect readme.contains(code_block(run_command("", input: first_example).stdout))
+  })
+}
+
 test "a record in which nothing happens" with scenarios {
   expected = """
     PEN TRACES
