@@ -18,8 +18,8 @@ None.
 8. A run is stopped only for a reason that stepping through every millisecond would also meet, and the
    message gives that reason and the line of the right `crank`.
 9. The ground's height and every figure in a log are exact, however long the script.
-10. How a run is shown never changes what happened. `sediment`, `erode`, `bed` and `sees` only affect
-    the logs, and `--whole-mm` only the catalog's movements, its final offsets and their unit.
+10. How a run is shown never changes what happened. `sediment`, `erode`, `bed` and `sees` affect no
+    part but the log, and `--whole-mm` only the catalog's movements, its final offsets and their unit.
 11. Rounding never misleads. No figure in whole millimetres is as much as 1 mm from the true one, and
     every step in a trench wall is within half a row of the truth, and never the wrong way.
 12. Each slip keeps one texture. Two slips that touch in the layers never share one, unless the picture
@@ -28,7 +28,6 @@ None.
 ## Other rules
 - A slip is an unbroken run of milliseconds in which some block is sliding, so distant patches that
   slide at the same time are one slip.
-- The drum waits while nothing moves.
 - Towers don't push back on their blocks.
 - After the script ends, the crank stays put until everything is at rest, so the last slip is whole.
 - A year is 365 days. A stroke that's given by its speed has its time rounded up to a millisecond.
