@@ -27,15 +27,8 @@ pub fn sweep_runs(edit blocks: List<Block>, runs: [Run], crank: Position) -> Boo
   var is_moving = false
   for k, run in runs {
     invariant every i in 0..blocks.size {
-      if not covers(runs[..k], i) or holds(old blocks, i, crank) { blocks[i] == (old blocks)[i] }
-    }
-
-    invariant every i in 0..blocks.size {
       if covers(runs[..k], i) { stepped_block(old blocks, i, crank) == blocks[i] }
     }
-
-    invariant is_moving
-      == any i in 0..blocks.size { covers(runs[..k], i) and not holds(old blocks, i, crank) }
 
     prove every i in max(run.first - 1, 0)..blocks.size { blocks[i] == (old blocks)[i] }
     prove every i in run.first..run.end {

@@ -83,6 +83,8 @@ pub proof fn quiet_stretch(exhibit: Exhibit, from: Int, to: Int) {
 
   if from < to {
     quiet_stretch(exhibit, from, to - 1)
+
+    // The blocks come to the last tick as they began, so they hold in that one too.
     holding_changes_nothing(blocks_at(exhibit, from), crank_at(exhibit, to))
   }
 }
